@@ -1,0 +1,3 @@
+# Earth Dug, Hauled and Packed
+
+An HTTP service on Postgres that reconciles truckloads of soil with aerial surveys.
