@@ -1,15 +1,18 @@
 // Who is calling, and which rows they may reach. A statement takes each table from one of these
 // functions, and the library adds the owner's condition, so a handler can't forget it.
 
+import error
 import json { Json }
 import keys
 import sql { Row }
 import server/auth
 import server/db { Tx }
-import server/http { Staff }
+import server/http { SignedIn, Staff }
+import server/owned
 import server/row
 import server/row_ids
 import server/tables
+import server/verbs
 
 // ## Callers
 
@@ -37,6 +40,31 @@ pub fn sign_in(request: http.SignInRequest, admin_token: keys.Key) -> auth.SignI
     owner = Accounts.whole().find_by_token<TokenOwner>("token_hash", hash) else return :unknown
     :found("{owner.id}", Int(owner.role))
   })
+}
+
+// What an account does on one site.
+pub type Job = engineer | hauler | surveyor
+pub Job is Json
+pub Job is Row
+
+data Membership is Row { job: Job }
+
+// Someone who works on the site in the path. Anyone else gets 404. In a change, letting them in
+// also locks the site, so its writes take turns, and what one has read stays true until it commits.
+pub check Member { site: owned.TenantOf<OneSite>, me: auth.Owner, job: Job }
+
+data InSite { site: Int }
+
+pub Member is verbs.Caller<Text> {
+  checks = ["member"]
+  fn admit(take by: SignedIn<Text>, given: InSite, edit tx: Tx) -> Member {
+    (site, membership) = Members.admit_in(edit tx, by.owner(), "{given.site}")
+    Member { site, me: by.owner(), job: membership.job }
+  }
+}
+
+fn Member.must_be(self, job: Job) {
+  if @job != job { fail error.forbidden() }
 }
 
 // ## Tables
@@ -69,7 +97,42 @@ pub Sites is row_ids.Table {
   fn column() -> row_ids.Column { Sites.whole().ids_in("id") }
 }
 
-pub fn add_site(edit tx: Tx, _: Staff<Text>, name: Str) -> Int {
+pub fn add_site(edit tx: Tx, _: Staff<Text>, name: Str, engineer_id: Int) -> Int {
   site = Sites.add_tenant(edit tx, "name = {name}")
+  tx.execute(
+    "insert into {Members.writable(site)} (account_id, job) values ({engineer_id}, 'engineer')"
+  )
   row.required(tx.one<Int>("select id from {Sites.readable(site)}"))
+}
+
+pub fn sites_of(caller: SignedIn<Text>) -> sql.Rows<Sites> {
+  Sites.readable_in(Members.tenants_of(caller.owner()))
+}
+
+pub type Members {}
+
+Members is tables.OfTenant {
+  Tenant = OneSite
+  name = "member"
+  tenant_column = "site_id"
+}
+
+Members is tables.Admits {
+  Row = Membership
+  member_column = "account_id"
+}
+
+pub fn members(member: Member) -> sql.Rows<Members> {
+  member.must_be(:engineer)
+  Members.readable(member.site)
+}
+
+// An engineer can't change their own seat, so a site always has one.
+pub fn members_to_change(member: Member, account_id: Int) -> sql.Writable<Members> {
+  member.must_be(:engineer)
+  if member.me.id == "{account_id}" {
+    fail error.conflict("Another engineer has to change your job.", code: "own_seat")
+  }
+
+  Members.writable(member.site)
 }

@@ -25,5 +25,16 @@ pub Migrations is db.Schema {
         """,
     ),
     db.step("create_site", "create table site (id bigserial primary key, name text not null)"),
+    db.step(
+      "create_member",
+      """
+        create table member (
+          site_id bigint not null references site,
+          account_id bigint not null references account,
+          job text not null check (job in ('engineer', 'hauler', 'surveyor')),
+          primary key (site_id, account_id));
+        create index member_by_account on member (account_id)
+        """,
+    ),
   ]
 }

@@ -1,0 +1,54 @@
+// Helpers for tests that run the real server beside an empty database, on a simulated network and
+// clock. The clock starts on 2027-03-01.
+import json
+import keys { FakeKeys }
+import server/db { Schema }
+import server/scenarios { TestClient, as_user }
+import server/test_db
+import ./database
+import ./main as server
+
+const admin_token: Str = "the admin's token for tests"
+
+// The test database accepts any client, so its password is empty.
+pub fn fake_keys() -> FakeKeys {
+  FakeKeys.with_keys([("DATABASE_URL", "".bytes), ("ADMIN_TOKEN", admin_token.bytes)])
+}
+
+pub fn with_server(scene: fn()) { test_db.run(server.main, database.Migrations.steps, scene) }
+
+fn with_token(name: Str, token: Str) -> TestClient {
+  as_user(name).with_header("authorization", "Bearer {token}")
+}
+
+pub fn admin() -> TestClient { with_token("admin", admin_token) }
+
+pub data Person { id: Int, client: TestClient }
+
+pub fn add_account(name: Str) -> Person {
+  body = json.object().put("name", name).put("role", "member").finish()
+  id = admin().post("/accounts", body).int_at("id")
+  Person { id, client: with_token(name, admin().post("/accounts/{id}/token", "").text_at("token")) }
+}
+
+// A site with one member in each job.
+pub data TestSite { path: Text, engineer: TestClient, hauler: TestClient, surveyor: TestClient }
+
+pub fn join(engineer: TestClient, site_path: Str, name: Str, job: Str) -> Person {
+  person = add_account(name)
+  body = json.object().put("job", job).finish()
+  expect engineer.put("{site_path}/members/{person.id}", body).status() == 200
+  person
+}
+
+pub fn open_site(name: Str = "Bypass") -> TestSite {
+  engineer = add_account("{name} engineer")
+  body = json.object().put("name", name).put("engineer_id", engineer.id).finish()
+  path = "/sites/{admin().post("/sites", body).int_at("id")}"
+  TestSite {
+    path,
+    engineer: engineer.client,
+    hauler: join(engineer.client, path, "{name} hauler", "hauler").client,
+    surveyor: join(engineer.client, path, "{name} surveyor", "surveyor").client,
+  }
+}
