@@ -136,3 +136,23 @@ pub fn members_to_change(member: Member, account_id: Int) -> sql.Writable<Member
 
   Members.writable(member.site)
 }
+
+pub type Materials {}
+
+Materials is tables.OfTenant {
+  Tenant = OneSite
+  name = "material"
+  tenant_column = "site_id"
+}
+
+pub Materials is row_ids.Table {
+  Key = Int
+  fn column() -> row_ids.Column { Materials.whole().ids_in("id") }
+}
+
+pub fn materials(member: Member) -> sql.Rows<Materials> { Materials.readable(member.site) }
+
+pub fn materials_to_change(member: Member) -> sql.Writable<Materials> {
+  member.must_be(:engineer)
+  Materials.writable(member.site)
+}

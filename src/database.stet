@@ -36,5 +36,19 @@ pub Migrations is db.Schema {
         create index member_by_account on member (account_id)
         """,
     ),
+    db.step(
+      "create_material",
+      """
+        create table material (
+          id bigserial primary key,
+          site_id bigint not null references site,
+          name text not null,
+          soil_type text not null,
+          swell numeric(5, 4) not null,
+          compaction numeric(5, 4) not null,
+          unique (site_id, id),
+          unique (site_id, name))
+        """,
+    ),
   ]
 }

@@ -12,11 +12,13 @@ import server/http
 import ./access { Role }
 import ./accounts
 import ./database
+import ./materials
 import ./sites
 
 fn add_routes(edit router: http.Router<Text>) {
   accounts.add_routes(edit router)
   sites.add_routes(edit router)
+  materials.add_routes(edit router)
   router.health("/healthz", () => true)
 }
 
