@@ -1,0 +1,50 @@
+// The areas of a site, and the trips that a truck may make between them.
+import ./soil { SoilType, Volume }
+
+// Metres east or north on the site's grid. The range has room for UTM coordinates.
+pub type Coordinate = Int where -10_000_000 <= it <= 10_000_000
+
+// A volume that's designed or surveyed for one area.
+pub type AreaVolume = Volume where 0 <= it <= 100_000_000
+
+pub data Soil { material_id: Int, soil_type: SoilType }
+
+pub type Purpose =
+  | excavation(soil: Soil, design_bank: AreaVolume)
+  | stockpile(soil: Soil)
+  | fill(forbids: List<SoilType>, design_compacted: AreaVolume)
+  | supplier(soil: Soil)  // where bought soil comes from
+  | tip                   // where unwanted soil goes
+
+pub data Area { id: Int, x: Coordinate, y: Coordinate, purpose: Purpose }
+
+// The soil that a truck picks up here. It's none if soil never leaves this area.
+pub fn Area.soil(self) -> Soil? {
+  match @purpose {
+    :excavation(soil, _) | :stockpile(soil) | :supplier(soil) => soil
+    :fill(_, _) | :tip => none
+  }
+}
+
+pub type Refusal = same_area | not_a_source | not_a_destination | forbidden_soil | mixed_stockpile
+
+// Why a truck can't take soil from one area to another, or none if it can.
+pub fn trip_refusal(from: Area, to: Area) -> Refusal? {
+  // A fill takes a source's soil exactly when it doesn't forbid that type.
+  claim if from.id != to.id and from.soil() is some(soil) and to.purpose is :fill(forbids, _) {
+    (result is none) == not forbids.has(soil.soil_type)
+  }
+
+  // Soil leaves a stockpile as what it went in as, so a pile can't disguise a forbidden type.
+  claim if result is none and to.soil() is some(leaving) { from.soil() == leaving }
+  claim if result is none { from.soil() is not none and from.id != to.id }
+
+  if from.id == to.id { return :same_area }
+  soil = from.soil() else return :not_a_source
+  match to.purpose {
+    :excavation(_, _) | :supplier(_) => :not_a_destination
+    :stockpile(held) => if held == soil { none } else { :mixed_stockpile }
+    :fill(forbids, _) => if forbids.has(soil.soil_type) { :forbidden_soil } else { none }
+    :tip => none
+  }
+}

@@ -1,0 +1,27 @@
+// Soils and areas for the tests in this folder.
+import ./layout { Area, AreaVolume, Coordinate, Soil }
+import ./soil { SoilType }
+
+pub const clay = Soil { material_id: 1, soil_type: :clay }
+pub const sand = Soil { material_id: 2, soil_type: :sand }
+
+pub fn cut(id: Int, soil: Soil, design: AreaVolume = 1000, x: Coordinate = 0) -> Area {
+  Area { id, x, y: 0, purpose: :excavation(soil, design) }
+}
+
+pub fn pile(id: Int, soil: Soil, x: Coordinate = 0) -> Area {
+  Area { id, x, y: 0, purpose: :stockpile(soil) }
+}
+
+pub fn fill(
+  id: Int,
+  forbids: List<SoilType> = [],
+  design: AreaVolume = 1000,
+  x: Coordinate = 0,
+) -> Area {
+  Area { id, x, y: 0, purpose: :fill(forbids, design) }
+}
+
+pub fn supplier(id: Int, soil: Soil) -> Area { Area { id, x: 0, y: 0, purpose: :supplier(soil) } }
+
+pub fn tip(id: Int) -> Area { Area { id, x: 0, y: 0, purpose: :tip } }
