@@ -156,3 +156,24 @@ pub fn materials_to_change(member: Member) -> sql.Writable<Materials> {
   member.must_be(:engineer)
   Materials.writable(member.site)
 }
+
+pub type Areas {}
+
+Areas is tables.OfTenant {
+  Tenant = OneSite
+  name = "area"
+  tenant_column = "site_id"
+  fixed = ["kind", "material_id"]
+}
+
+pub Areas is row_ids.Table {
+  Key = Int
+  fn column() -> row_ids.Column { Areas.whole().ids_in("id") }
+}
+
+pub fn areas(member: Member) -> sql.Rows<Areas> { Areas.readable(member.site) }
+
+pub fn areas_to_change(member: Member) -> sql.Writable<Areas> {
+  member.must_be(:engineer)
+  Areas.writable(member.site)
+}

@@ -50,5 +50,27 @@ pub Migrations is db.Schema {
           unique (site_id, name))
         """,
     ),
+    db.step(
+      "create_area",
+      """
+        create table area (
+          id bigserial primary key,
+          site_id bigint not null references site,
+          name text not null,
+          kind text not null check (kind in ('excavation', 'stockpile', 'fill', 'supplier', 'tip')),
+          x bigint not null,
+          y bigint not null,
+          material_id bigint,
+          design_m3 numeric(11, 2) check (design_m3 >= 0),
+          forbids text[],
+          check ((material_id is not null) = (kind in ('excavation', 'stockpile', 'supplier'))),
+          check ((design_m3 is not null) = (kind in ('excavation', 'fill'))),
+          check ((forbids is not null) = (kind = 'fill')),
+          foreign key (site_id, material_id) references material (site_id, id),
+          unique (site_id, id),
+          unique (site_id, name));
+        create index area_by_material on area (material_id)
+        """,
+    ),
   ]
 }

@@ -12,6 +12,7 @@ import server/http
 import ./access { Role }
 import ./accounts
 import ./database
+import ./areas
 import ./materials
 import ./sites
 
@@ -19,6 +20,7 @@ fn add_routes(edit router: http.Router<Text>) {
   accounts.add_routes(edit router)
   sites.add_routes(edit router)
   materials.add_routes(edit router)
+  areas.add_routes(edit router)
   router.health("/healthz", () => true)
 }
 

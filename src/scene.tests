@@ -52,3 +52,16 @@ pub fn open_site(name: Str = "Bypass") -> TestSite {
     surveyor: join(engineer.client, path, "{name} surveyor", "surveyor").client,
   }
 }
+
+// Each of these returns the new row's id.
+
+pub fn TestSite.add_material(self, soil_type: Str) -> Int {
+  body = json.object().put("name", soil_type).put("soil_type", soil_type).finish()
+  @engineer.post("{@path}/materials", body).int_at("id")
+}
+
+// `fields` is the JSON members that depend on the area's kind.
+pub fn TestSite.add_area(self, name: Str, fields: Str, x: Int = 0) -> Int {
+  body = "\{\"name\":{json.quote(name)},\"x\":{x},\"y\":0,{fields}}"
+  @engineer.post("{@path}/areas", body).int_at("id")
+}

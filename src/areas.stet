@@ -1,0 +1,107 @@
+// The engineer lays out a site's areas.
+import error
+import format { Flat }
+import json { Json }
+import sql { Row }
+import server/db { Page, Tx }
+import server/http { Created }
+import server/row
+import server/row_ids { Id }
+import server/verbs { Verbs }
+import ./access { Areas, Member }
+import ./earth/layout { AreaVolume, Coordinate }
+import ./earth/soil { SoilType }
+import ./inputs { Name, Paging }
+
+const max_areas = 500
+
+pub fn add_routes(edit router: http.Router<Text>) {
+  router.query("GET /sites/:site/areas", list_areas)
+  router.change("POST /sites/:site/areas", add_area)
+  router.change("PUT /sites/:site/areas/:id", replace_area)
+  router.change("DELETE /sites/:site/areas/:id", remove_area)
+}
+
+table Kind   | has_material: Bool | has_design: Bool {
+  excavation | true               | true
+  stockpile  | true               | false
+  fill       | false              | true
+  supplier   | true               | false
+  tip        | false              | false
+}
+
+Kind is Json
+Kind is Row
+
+// An area as it's sent and stored. A fill has to say what it forbids, even if that's nothing, so
+// that a forgotten field doesn't let everything in.
+data Description is Json, Row {
+  name: Name,
+  kind: Kind,
+  x: Coordinate,
+  y: Coordinate,
+  material_id: Int? = none,
+  design_m3: AreaVolume? = none,
+  forbids: List<SoilType>? = none,
+}
+
+fn Description.check_fields(self) {
+  if (@material_id is not none) != @kind.has_material {
+    fail error.bad_request(
+      "material_id is needed for an excavation, a stockpile or a supplier, and only those."
+    )
+  }
+
+  if (@design_m3 is not none) != @kind.has_design {
+    fail error.bad_request("design_m3 is needed for an excavation or a fill, and only those.")
+  }
+
+  if (@forbids is not none) != (@kind is :fill) {
+    fail error.bad_request("forbids is needed for a fill, and only for a fill.")
+  }
+}
+
+data AreaView is Json, Row { id: Id<Areas>, description: Flat<Description> }
+
+fn list_areas(member: Member, edit tx: Tx, paging: Paging) -> Page<AreaView> {
+  tx.page<AreaView>(access.areas(member), "id", paging.page())
+}
+
+fn add_area(member: Member, edit tx: Tx, new: Description) -> Created<AreaView> {
+  areas = access.areas_to_change(member)
+  new.check_fields()
+  if new.material_id is some(id)
+      and tx.one<Int>("select id from {access.materials(member)} where id = {id}") is none {
+    fail error.bad_request("This site has no such material.", code: "unknown_material")
+  }
+
+  if row.required(tx.one<Int>("select count(*) from {areas}")) >= max_areas {
+    fail error.conflict("A site can have {max_areas} areas.", code: "site_full")
+  }
+
+  if tx.one<Int>("select id from {areas} where name = {new.name}") is not none {
+    fail error.conflict("Another area has that name.", code: "name_taken")
+  }
+
+  tx.insert(areas, new)
+  Created(row.required(tx.one<AreaView>("select * from {areas} where name = {new.name}")))
+}
+
+// Loads take their meaning from the kinds and materials of their areas, so those never change.
+fn replace_area(member: Member, edit tx: Tx, id: Int, new: Description) -> AreaView {
+  areas = access.areas_to_change(member)
+  before = error.found(tx.find<AreaView>(areas, id))
+  was = before.description.value
+  new.check_fields()
+  if new.kind != was.kind or new.material_id != was.material_id {
+    fail error.conflict("An area's kind and material can't be changed.", code: "fixed_field")
+  }
+
+  after = AreaView { id: before.id, description: Flat(new) }
+  tx.save(areas, before, after)
+  after
+}
+
+fn remove_area(member: Member, edit tx: Tx, id: Int) {
+  tx.must_change("delete from {access.areas_to_change(member)} where id = {id}")
+}
