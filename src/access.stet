@@ -177,3 +177,43 @@ pub fn areas_to_change(member: Member) -> sql.Writable<Areas> {
   member.must_be(:engineer)
   Areas.writable(member.site)
 }
+
+pub type Loads {}
+
+Loads is tables.OfAuthor {
+  Tenant = OneSite
+  name = "load"
+  tenant_column = "site_id"
+  author_column = "hauler_id"
+}
+
+pub Loads is row_ids.Table {
+  Key = Int
+  fn column() -> row_ids.Column { Loads.whole().ids_in("id") }
+}
+
+pub fn own_loads(member: Member) -> sql.Writable<Loads> {
+  member.must_be(:hauler)
+  Loads.mine(member.site, member.me)
+}
+
+// Haulers may be rivals, so each sees only their own. A surveyor sees none, so that a survey stays
+// an independent measurement.
+pub fn visible_loads(member: Member) -> sql.Rows<Loads> {
+  if member.job is :engineer { return Loads.readable(member.site) }
+  own_loads(member).read_only()
+}
+
+pub fn void_load(member: Member, id: Int) -> sql.Statement {
+  if member.job is :engineer {
+    return "update {Loads.by_anyone(member.site)} set voided_at = coalesce(voided_at, now()) where id = {id}"
+  }
+
+  "update {own_loads(member)} set voided_at = coalesce(voided_at, now()) where id = {id}"
+}
+
+// Returns how many loads the site has had, with this one. Counting the rows would be too slow.
+pub fn count_new_load(member: Member) -> sql.Statement<sql.Returning<Int>> {
+  member.must_be(:hauler)
+  "update {Sites.writable(member.site)} set load_count = load_count + 1 returning load_count"
+}

@@ -9,7 +9,7 @@ import server/row
 import server/row_ids { Id }
 import server/verbs { Verbs }
 import ./access { Areas, Member }
-import ./earth/layout { AreaVolume, Coordinate }
+import ./earth/layout { Area, AreaVolume, Coordinate, Purpose, Soil }
 import ./earth/soil { SoilType }
 import ./inputs { Name, Paging }
 
@@ -104,4 +104,44 @@ fn replace_area(member: Member, edit tx: Tx, id: Int, new: Description) -> AreaV
 
 fn remove_area(member: Member, edit tx: Tx, id: Int) {
   tx.must_change("delete from {access.areas_to_change(member)} where id = {id}")
+}
+
+// ## For other modules
+
+data StoredArea is Row { id: Int, description: Description, soil_type: SoilType? }
+
+fn stored_areas(member: Member) -> sql.Rows<StoredArea> {
+  """
+    select area.id, area.name, kind, x, y, material_id, design_m3, forbids, soil_type
+    from {access.areas(member)} left join {access.materials(member)} on material.id = material_id
+    """
+}
+
+// The table's checks give each kind the columns that it needs.
+fn StoredArea.area(self) -> Area {
+  purpose = @purpose() else panic("an area lacks a column of its kind")
+  Area { id: @id, x: @description.x, y: @description.y, purpose }
+}
+
+fn StoredArea.purpose(self) -> Purpose? {
+  match @description.kind {
+    :excavation => :excavation(try @soil(), try @description.design_m3)
+    :stockpile => :stockpile(try @soil())
+    :fill => :fill(try @description.forbids, try @description.design_m3)
+    :supplier => :supplier(try @soil())
+    :tip => :tip
+  }
+}
+
+fn StoredArea.soil(self) -> Soil? {
+  Soil { material_id: try @description.material_id, soil_type: try @soil_type }
+}
+
+pub fn find(edit tx: Tx, member: Member, id: Int) -> Area? {
+  tx.find<StoredArea>(stored_areas(member), id).map(stored => stored.area())
+}
+
+// For an area that's named in a request's body.
+pub fn unknown() -> error.Error {
+  error.bad_request("This site has no such area.", code: "unknown_area")
 }

@@ -1,5 +1,6 @@
 // The tables. `stet test` checks every statement in the program against them.
 import server/db
+import server/db_rules
 import server/idempotency_sql
 
 pub type Migrations {}
@@ -71,6 +72,42 @@ pub Migrations is db.Schema {
           unique (site_id, name));
         create index area_by_material on area (material_id)
         """,
+    ),
+    db.step(
+      "create_load",
+      """
+        create table load (
+          id bigserial primary key,
+          site_id bigint not null references site,
+          hauler_id bigint not null references account,
+          ticket text not null,
+          from_area_id bigint not null,
+          to_area_id bigint not null,
+          loose_m3 numeric(6, 2) not null check (loose_m3 > 0),
+          left_at timestamptz not null,
+          arrived_at timestamptz not null check (arrived_at >= left_at),
+          voided_at timestamptz,
+          foreign key (site_id, from_area_id) references area (site_id, id),
+          foreign key (site_id, to_area_id) references area (site_id, id));
+        create unique index ticket_counts_once on load (site_id, hauler_id, lower(ticket))
+          where voided_at is null;
+        create index load_by_site on load (site_id, id);
+        create index load_by_source on load (from_area_id);
+        create index load_by_destination on load (to_area_id);
+        alter table site add column load_count bigint not null default 0
+        """,
+    ),
+    // This also refuses a revision of a fill or a material that a recorded load contradicts.
+    db_rules.always(
+      "no_forbidden_soil",
+      "load",
+      """
+        voided_at is not null or not exists (
+          select 1 from area source, material, area fill
+          where source.id = load.from_area_id and material.id = source.material_id
+            and fill.id = load.to_area_id and material.soil_type = any(fill.forbids))
+        """,
+      message: "A fill would then hold a type of soil that it forbids.",
     ),
   ]
 }

@@ -12,6 +12,7 @@ import server/http
 import ./access { Role }
 import ./accounts
 import ./database
+import ./loads
 import ./areas
 import ./materials
 import ./sites
@@ -21,6 +22,7 @@ fn add_routes(edit router: http.Router<Text>) {
   sites.add_routes(edit router)
   materials.add_routes(edit router)
   areas.add_routes(edit router)
+  loads.add_routes(edit router)
   router.health("/healthz", () => true)
 }
 

@@ -3,9 +3,10 @@
 import json
 import keys { FakeKeys }
 import server/db { Schema }
-import server/scenarios { TestClient, as_user }
+import server/scenarios { Reply, TestClient, as_user }
 import server/test_db
 import ./database
+import ./earth/soil { Volume }
 import ./main as server
 
 const admin_token: Str = "the admin's token for tests"
@@ -65,3 +66,45 @@ pub fn TestSite.add_area(self, name: Str, fields: Str, x: Int = 0) -> Int {
   body = "\{\"name\":{json.quote(name)},\"x\":{x},\"y\":0,{fields}}"
   @engineer.post("{@path}/areas", body).int_at("id")
 }
+
+// The ids of a small site's areas. The core is a fill that forbids clay, and the bank takes
+// anything.
+pub data Layout { clay_cut: Int, sand_cut: Int, clay_pile: Int, bank: Int, core: Int }
+
+pub fn lay_out(name: Str = "Bypass") -> (TestSite, Layout) {
+  site = open_site(name)
+  (clay, sand) = (site.add_material("clay"), site.add_material("sand"))
+  cut = `"kind":"excavation","design_m3":`
+  layout = Layout {
+    clay_cut: site.add_area("{name} clay cut", "{cut}2000,\"material_id\":{clay}", x: 0),
+    sand_cut: site.add_area("{name} sand cut", "{cut}500,\"material_id\":{sand}", x: 1000),
+    clay_pile: site.add_area(
+      "{name} pile",
+      "\"kind\":\"stockpile\",\"material_id\":{clay}",
+      x: 100,
+    ),
+    bank: site.add_area("{name} bank", `"kind":"fill","design_m3":900,"forbids":[]`, x: 300),
+    core: site.add_area("{name} core", `"kind":"fill","design_m3":600,"forbids":["clay"]`, x: 600),
+  }
+
+  (site, layout)
+}
+
+pub data Trip {
+  ticket: Text = "T1",
+  from: Int,
+  to: Int,
+  loose: Volume = 13,
+  left_at: Text = "2027-02-01T08:00:00Z",
+  arrived_at: Text = "2027-02-01T08:20:00Z",
+}
+
+pub Trip is json.Json {
+  from as "from_area_id"
+  to as "to_area_id"
+  loose as "loose_m3"
+}
+
+pub fn Trip.body(self) -> Text { json.encode(self) }
+
+pub fn TestSite.haul(self, trip: Trip) -> Reply { @hauler.post("{@path}/loads", trip.body()) }

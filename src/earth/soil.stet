@@ -4,6 +4,7 @@ import json { Json }
 import sql { Row }
 
 pub type Volume = Decimal(2)  // cubic metres
+pub type LoadVolume = Volume where 0 < it <= 1000
 pub type Factor = Decimal(4)
 
 // No real soil is outside these ranges. Broken rock doesn't pack back into the space that it came
