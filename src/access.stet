@@ -217,3 +217,35 @@ pub fn count_new_load(member: Member) -> sql.Statement<sql.Returning<Int>> {
   member.must_be(:hauler)
   "update {Sites.writable(member.site)} set load_count = load_count + 1 returning load_count"
 }
+
+pub type Surveys {}
+
+Surveys is tables.OfAuthor {
+  Tenant = OneSite
+  name = "survey"
+  tenant_column = "site_id"
+  author_column = "surveyor_id"
+}
+
+pub Surveys is row_ids.Table {
+  Key = Int
+  fn column() -> row_ids.Column { Surveys.whole().ids_in("id") }
+}
+
+pub fn own_surveys(member: Member) -> sql.Writable<Surveys> {
+  member.must_be(:surveyor)
+  Surveys.mine(member.site, member.me)
+}
+
+pub fn surveys(member: Member) -> sql.Rows<Surveys> {
+  if member.job is not :engineer { member.must_be(:surveyor) }
+  Surveys.readable(member.site)
+}
+
+pub fn void_survey(member: Member, id: Int) -> sql.Statement {
+  if member.job is :engineer {
+    return "update {Surveys.by_anyone(member.site)} set voided_at = coalesce(voided_at, now()) where id = {id}"
+  }
+
+  "update {own_surveys(member)} set voided_at = coalesce(voided_at, now()) where id = {id}"
+}

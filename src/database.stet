@@ -109,5 +109,23 @@ pub Migrations is db.Schema {
         """,
       message: "A fill would then hold a type of soil that it forbids.",
     ),
+    db.step(
+      "create_survey",
+      """
+        create table survey (
+          id bigserial primary key,
+          site_id bigint not null references site,
+          surveyor_id bigint not null references account,
+          area_id bigint not null,
+          flown_at timestamptz not null,
+          volume_m3 numeric(11, 2) not null check (volume_m3 >= 0),
+          voided_at timestamptz,
+          foreign key (site_id, area_id) references area (site_id, id));
+        create unique index one_survey_at_a_time on survey (site_id, area_id, flown_at)
+          where voided_at is null;
+        create index survey_by_site on survey (site_id, id);
+        create index survey_by_area on survey (area_id)
+        """,
+    ),
   ]
 }

@@ -12,6 +12,7 @@ import server/http
 import ./access { Role }
 import ./accounts
 import ./database
+import ./surveys
 import ./loads
 import ./areas
 import ./materials
@@ -23,6 +24,7 @@ fn add_routes(edit router: http.Router<Text>) {
   materials.add_routes(edit router)
   areas.add_routes(edit router)
   loads.add_routes(edit router)
+  surveys.add_routes(edit router)
   router.health("/healthz", () => true)
 }
 

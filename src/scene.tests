@@ -108,3 +108,11 @@ pub Trip is json.Json {
 pub fn Trip.body(self) -> Text { json.encode(self) }
 
 pub fn TestSite.haul(self, trip: Trip) -> Reply { @hauler.post("{@path}/loads", trip.body()) }
+
+pub fn survey_body(area_id: Int, flown_at: Str, volume: Volume) -> Text {
+  json.object().put("area_id", area_id).put("flown_at", flown_at).put("volume_m3", volume).finish()
+}
+
+pub fn TestSite.survey(self, area_id: Int, flown_at: Str, volume: Volume) -> Reply {
+  @surveyor.post("{@path}/surveys", survey_body(area_id, flown_at, volume))
+}
