@@ -249,3 +249,9 @@ pub fn void_survey(member: Member, id: Int) -> sql.Statement {
 
   "update {own_surveys(member)} set voided_at = coalesce(voided_at, now()) where id = {id}"
 }
+
+// For reports, which would be wrong if they had only some of the rows.
+pub fn all_records(member: Member) -> (sql.Rows<Surveys>, sql.Rows<Loads>) {
+  member.must_be(:engineer)
+  (Surveys.readable(member.site), Loads.readable(member.site))
+}

@@ -141,6 +141,11 @@ pub fn find(edit tx: Tx, member: Member, id: Int) -> Area? {
   tx.find<StoredArea>(stored_areas(member), id).map(stored => stored.area())
 }
 
+pub fn all(edit tx: Tx, member: Member) -> List<Area> {
+  tx.all<StoredArea>("select * from {stored_areas(member)} order by id")
+    .map(stored => stored.area())
+}
+
 // For an area that's named in a request's body.
 pub fn unknown() -> error.Error {
   error.bad_request("This site has no such area.", code: "unknown_area")

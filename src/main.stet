@@ -12,6 +12,7 @@ import server/http
 import ./access { Role }
 import ./accounts
 import ./database
+import ./reports
 import ./surveys
 import ./loads
 import ./areas
@@ -25,6 +26,7 @@ fn add_routes(edit router: http.Router<Text>) {
   areas.add_routes(edit router)
   loads.add_routes(edit router)
   surveys.add_routes(edit router)
+  reports.add_routes(edit router)
   router.health("/healthz", () => true)
 }
 

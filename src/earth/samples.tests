@@ -1,6 +1,8 @@
 // Soils and areas for the tests in this folder.
+import ./book { Book, Survey }
+import ./ledger { Load }
 import ./layout { Area, AreaVolume, Coordinate, Soil }
-import ./soil { SoilType }
+import ./soil { LoadVolume, SoilType }
 
 pub const clay = Soil { material_id: 1, soil_type: :clay }
 pub const sand = Soil { material_id: 2, soil_type: :sand }
@@ -27,3 +29,20 @@ pub fn supplier(id: Int, soil: Soil) -> Area { Area { id, x: 0, y: 0, purpose: :
 pub fn tip(id: Int) -> Area { Area { id, x: 0, y: 0, purpose: :tip } }
 
 pub fn hour(n: Int) -> Moment { Moment.epoch() + 1h * n }
+
+// Each survey is an hour and a volume.
+pub fn book_of(area: Area, surveys: [(Int, AreaVolume)] = []) -> Book {
+  var book = Book(area)
+  for (at, volume) in surveys { book.add_survey(Survey { flown_at: hour(at), volume }) }
+  book
+}
+
+pub fn load(from: Int, to: Int, loose: LoadVolume, at: Int) -> Load {
+  Load {
+    from_area_id: from,
+    to_area_id: to,
+    loose_m3: loose,
+    left_at: hour(at),
+    arrived_at: hour(at),
+  }
+}
