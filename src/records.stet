@@ -2,6 +2,8 @@
 import sql { Row }
 import server/db { Tx }
 import ./access { Member }
+import ./earth/calibration { Calibration }
+import ./materials { Material }
 import ./areas
 import ./earth/book { Book, Survey }
 import ./earth/layout { AreaVolume }
@@ -33,4 +35,13 @@ pub fn read_ledger(edit tx: Tx, member: Member) -> Ledger {
     last_id = (batch.last() else return ledger).id
     for stored in batch { ledger.record(stored.load) }
   }
+}
+
+pub data Reconciled { materials: List<Material>, books: List<Book>, calibration: Calibration }
+
+pub fn reconcile(edit tx: Tx, member: Member) -> Reconciled {
+  books = read_ledger(edit tx, member).books.values()
+  materials = tx.all<Material>("select * from {access.materials(member)} order by id")
+  estimates = Map.of(materials, material => (material.id.value, material.estimate))
+  Reconciled { calibration: calibration.calibrate(books, estimates), materials, books }
 }

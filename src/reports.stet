@@ -4,11 +4,12 @@ import server/db { Tx }
 import server/http
 import server/verbs { Verbs }
 import ./access { Member }
-import ./earth/soil { Volume }
+import ./earth/soil { Factors, Volume }
 import ./records
 
 pub fn add_routes(edit router: http.Router<Text>) {
   router.query("GET /sites/:site/totals", show_totals)
+  router.query("GET /sites/:site/factors", show_factors)
 }
 
 data TotalsView is Json {
@@ -32,4 +33,33 @@ fn show_totals(member: Member, edit tx: Tx) -> TotalsView {
     placed_m3: totals.placed,
     disposed_m3: totals.disposed,
   }
+}
+
+data Items<T> { items: List<T> }
+Items<T: Json> is Json
+
+data FactorsView is Json {
+  material_id: Int,
+  name: Text,
+  estimate: Factors,
+  fitted: Factors,
+  swell_evidence_m3: Volume,
+  compaction_evidence_m3: Volume,
+}
+
+fn show_factors(member: Member, edit tx: Tx) -> Items<FactorsView> {
+  site = records.reconcile(edit tx, member)
+  items = site.materials.map(material => {
+    fitted = site.calibration.materials[material.id.value]
+    FactorsView {
+      material_id: material.id.value,
+      name: material.name,
+      estimate: material.estimate,
+      fitted: fitted.factors,
+      swell_evidence_m3: fitted.swell_evidence,
+      compaction_evidence_m3: fitted.compaction_evidence,
+    }
+  })
+
+  Items { items }
 }

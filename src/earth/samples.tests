@@ -2,10 +2,17 @@
 import ./book { Book, Survey }
 import ./ledger { Load }
 import ./layout { Area, AreaVolume, Coordinate, Soil }
-import ./soil { LoadVolume, SoilType }
+import ./soil { Factors, LoadVolume, SoilType }
 
 pub const clay = Soil { material_id: 1, soil_type: :clay }
 pub const sand = Soil { material_id: 2, soil_type: :sand }
+
+pub fn estimates() -> Map<Int, Factors> {
+  Map.of_pairs([
+    (clay.material_id, Factors { swell: 1.3, compaction: 0.9 }),
+    (sand.material_id, Factors { swell: 1.2, compaction: 1 }),
+  ])
+}
 
 pub fn cut(id: Int, soil: Soil, design: AreaVolume = 1000, x: Coordinate = 0) -> Area {
   Area { id, x, y: 0, purpose: :excavation(soil, design) }

@@ -1,0 +1,99 @@
+// Learns each material's factors by comparing loads with surveys. Excavations give the swell. With
+// that, the loads into fills are known in bank volume, and the fills give the compaction.
+import ./book { Book, Period }
+import ./layout { Area }
+import ./least_squares { Mixture }
+import ./soil { Compaction, Factor, Factors, Swell, Volume }
+
+// A material's factors, and how much loose volume each one was learned from.
+pub data Fitted { factors: Factors, swell_evidence: Volume = 0, compaction_evidence: Volume = 0 }
+
+// By material id.
+pub data Calibration { materials: Map<Int, Fitted> }
+
+pub fn Calibration.factors(self, material_id: Int) -> Factors { @materials[material_id].factors }
+
+// `estimates` is by material id, and has every material that the books name.
+pub fn calibrate(books: [Book], estimates: Map<Int, Factors>) -> Calibration {
+  var calibration = Calibration {
+    materials: Map.of_pairs(estimates.map((id, factors) => (id, Fitted { factors }))),
+  }
+
+  calibration.fit_swell(books)
+  calibration.fit_compaction(books)
+  calibration
+}
+
+// Whether a period's loads and surveys could both be right, with factors that some soil has. If
+// not, a ticket is missing or a number was mistyped, and the period is left out of the fit.
+pub fn Calibration.learns_from(self, area: Area, period: Period, surveyed_change: Volume) -> Bool {
+  match area.purpose {
+    :excavation(_, _) => has_ratio(period.left, surveyed_change, soil.least_swell, soil.most_swell)
+    :fill(_, _) => {
+      var bank: Volume = 0
+      for id, loose in period.arrived { bank += @factors(id).bank_from_loose(loose) }
+      has_ratio(surveyed_change, bank, soil.least_compaction, soil.most_compaction)
+    }
+    :stockpile(_) | :supplier(_) | :tip => false
+  }
+}
+
+fn has_ratio(after: Volume, before: Volume, least: Factor, most: Factor) -> Bool {
+  before > 0 and F64(least) <= F64(after) / F64(before) <= F64(most)
+}
+
+// The closed periods of one book that the fit uses, each with its surveyed change.
+fn Calibration.lessons(self, book: Book) -> List<(Period, Volume)> {
+  var lessons = List<(Period, Volume)>()
+  for index, period in book.periods {
+    change = book.surveyed_change(index) else continue
+    if @learns_from(book.area, period, change) { lessons.push((period, change)) }
+  }
+
+  lessons
+}
+
+fn Calibration.position(self, material_id: Int) -> Int {
+  @materials.keys().find(material_id) else panic("an area's material is one of its site's")
+}
+
+fn Calibration.fit_swell(edit self, books: [Book]) {
+  var mixtures = List<Mixture>()
+  for book in books {
+    :excavation(dug, _) = book.area.purpose else continue
+    for (period, bank) in @lessons(book) {
+      mixtures.push(Mixture {
+        parts: [(@position(dug.material_id), F64(bank))],
+        outcome: F64(period.left),
+      })
+
+      @materials[dug.material_id].swell_evidence += period.left
+    }
+  }
+
+  estimates = @materials.map((_, fitted) => F64(fitted.factors.swell))
+  swells = least_squares.fit(mixtures, estimates, F64(soil.least_swell), F64(soil.most_swell))
+  for i, id in @materials.keys() { @materials[id].factors.swell = rounded(swells[i]) }
+}
+
+fn Calibration.fit_compaction(edit self, books: [Book]) {
+  var mixtures = List<Mixture>()
+  for book in books {
+    if book.area.purpose is not :fill(_, _) { continue }
+    for (period, compacted) in @lessons(book) {
+      parts =
+        period.arrived.map((id, loose) => (@position(id), F64(loose) / F64(@factors(id).swell)))
+      mixtures.push(Mixture { parts, outcome: F64(compacted) })
+      for id, loose in period.arrived { @materials[id].compaction_evidence += loose }
+    }
+  }
+
+  estimates = @materials.map((_, fitted) => F64(fitted.factors.compaction))
+  compactions =
+    least_squares.fit(mixtures, estimates, F64(soil.least_compaction), F64(soil.most_compaction))
+  for i, id in @materials.keys() { @materials[id].factors.compaction = rounded(compactions[i]) }
+}
+
+fn rounded(factor: F64) -> Factor {
+  Factor.from_float(factor, :half_even) else panic("a fitted factor is within its limits")
+}

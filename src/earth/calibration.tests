@@ -1,0 +1,87 @@
+import random
+import ./layout { AreaVolume }
+import ./ledger { Ledger, Load }
+import ./samples { book_of, clay, cut, estimates, fill, load, pile, sand }
+import ./soil { LoadVolume }
+
+fn calibrated(books: [Book], loads: [Load]) -> Calibration {
+  var ledger = Ledger(books)
+  for each_load in loads { ledger.record(each_load) }
+  calibrate(ledger.books.values(), estimates())
+}
+
+test "loads that no survey has closed teach nothing" {
+  found = calibrated([book_of(cut(1, clay)), book_of(fill(2))], [load(1, 2, 1000, at: 1)])
+  expect found.materials[1] == Fitted { factors: estimates()[1] }
+}
+
+test "an excavation gives the swell, and a fill the compaction" {
+  // 800 m3 swells by 1.25 and packs to 0.8. The estimates of 1.3 and 0.9 count as 200 m3.
+  books = [book_of(cut(1, clay), [(5, 800)]), book_of(fill(2), [(5, 640)])]
+  found = calibrated(books, [load(1, 2, 1000, at: 1)])
+  expect found.factors(1).swell == 1.26         // (1000 + 260) / (800 + 200)
+  expect found.factors(1).compaction == 0.8252  // (640 + 180) / (1000 / 1.26 + 200)
+  expect found.materials[1].swell_evidence == 1000
+    and found.materials[1].compaction_evidence == 1000
+  expect found.factors(2) == estimates()[2]
+}
+
+test "a stop at a stockpile doesn't change what's learned" {
+  books = [
+    book_of(cut(1, clay), [(5, 800)]),
+    book_of(fill(2), [(5, 640)]),
+    book_of(pile(3, clay), [(5, 0)]),
+  ]
+  expect calibrated(books, [load(1, 3, 1000, at: 1), load(3, 2, 1000, at: 2)])
+    == calibrated(books, [load(1, 2, 1000, at: 1)])
+}
+
+test "a survey before the first load is a baseline" {
+  plain = [book_of(cut(1, clay), [(5, 800)]), book_of(fill(2), [(5, 640)])]
+  begun = [book_of(cut(1, clay), [(0, 300), (5, 1100)]), book_of(fill(2), [(0, 60), (5, 700)])]
+  expect calibrated(begun, [load(1, 2, 1000, at: 1)])
+    == calibrated(plain, [load(1, 2, 1000, at: 1)])
+}
+
+test "a period that no soil could explain teaches nothing" {
+  measured: AreaVolume = each(0, 80, 8000)
+  books = [book_of(cut(1, clay), [(5, measured)]), book_of(fill(2), [(5, measured)])]
+  expect calibrated(books, [load(1, 2, 1000, at: 1)]).materials[1]
+    == Fitted { factors: estimates()[1] }
+}
+
+fn volume(amount: F64) -> Volume {
+  Volume.from_float(amount, :half_even) else panic("it's finite")
+}
+
+test "a season of noisy tickets and surveys gives the true factors of two mixed soils" {
+  var rng = random.new(each(0..20))
+  (swells, compactions) = ([1.42, 1.08], [0.8, 0.99])
+  var dug = [0.0, 0.0], placed = 0.0, loads = List<Load>()
+  var surveys = List.filled(3, List<(Int, AreaVolume)>())
+  for week in 0..30 {
+    clay_share = rng.float()
+    for _ in 0..200 {
+      which = if rng.float() < clay_share { 0 } else { 1 }
+      bank = 12 * (0.85 + 0.3 * rng.float()) / swells[which]  // A ticket always says 12.
+      dug[which] += bank
+      placed += bank * compactions[which]
+      loads.push(load(which + 1, 3, 12, at: week))
+    }
+
+    for i, truth in [dug[0], dug[1], placed] {
+      surveys[i].push((week, volume(truth + 40 * rng.float())))
+    }
+  }
+
+  books = [
+    book_of(cut(1, clay), surveys[0]),
+    book_of(cut(2, sand), surveys[1]),
+    book_of(fill(3), surveys[2]),
+  ]
+  found = calibrated(books, loads)
+  for i in 0..2 {
+    expect (F64(found.factors(i + 1).swell) - swells[i]).abs() < 0.015
+    expect (F64(found.factors(i + 1).compaction) - compactions[i]).abs() < 0.015
+  }
+}
