@@ -1,15 +1,19 @@
 // What the engineer reads. Each report is worked out from the site's records as they are now.
+import error
 import json { Json }
 import server/db { Tx }
 import server/http
 import server/verbs { Verbs }
 import ./access { Member }
 import ./earth/soil { Factors, Volume }
+import ./earth/progress { Measure }
 import ./records
 
 pub fn add_routes(edit router: http.Router<Text>) {
   router.query("GET /sites/:site/totals", show_totals)
   router.query("GET /sites/:site/factors", show_factors)
+  router.query("GET /sites/:site/progress", show_progress)
+  router.query("GET /sites/:site/areas/:id/periods", show_periods)
 }
 
 data TotalsView is Json {
@@ -58,6 +62,72 @@ fn show_factors(member: Member, edit tx: Tx) -> Items<FactorsView> {
       fitted: fitted.factors,
       swell_evidence_m3: fitted.swell_evidence,
       compaction_evidence_m3: fitted.compaction_evidence,
+    }
+  })
+
+  Items { items }
+}
+
+data ProgressView {
+  area_id: Int,
+  measure: Measure,
+  surveyed_at: Moment?,
+  surveyed_m3: Volume?,
+  now_m3: Volume,
+  remaining_m3: Volume?,
+}
+
+ProgressView is Json { writes_null = true }
+
+fn show_progress(member: Member, edit tx: Tx) -> Items<ProgressView> {
+  site = records.reconcile(edit tx, member)
+  items = site.books.map(book => {
+    now = progress.volume_now(book, site.calibration)
+    ProgressView {
+      area_id: book.area.id,
+      measure: progress.measure(book.area),
+      surveyed_at: book.surveys.last()?.flown_at,
+      surveyed_m3: book.surveys.last()?.volume,
+      now_m3: now,
+      remaining_m3: progress.remaining(book.area, now),
+    }
+  })
+
+  Items { items }
+}
+
+data PeriodView {
+  after: Moment?,
+  until: Moment?,
+  loads: Int,
+  arrived_m3: Volume,
+  left_m3: Volume,
+  expected_change_m3: Volume,
+  surveyed_change_m3: Volume?,
+  unexplained_m3: Volume?,
+  used_in_fit: Bool,
+}
+
+PeriodView is Json { writes_null = true }
+
+fn show_periods(member: Member, edit tx: Tx, id: Int) -> Items<PeriodView> {
+  site = records.reconcile(edit tx, member)
+  book = site.books.first_where(book => book.area.id == id) else fail error.not_found()
+  items = List.filled_by(book.periods.size, index => {
+    period = book.periods[index]
+    expected = progress.expected_change(book.area, period, site.calibration)
+    surveyed = book.surveyed_change(index)
+    PeriodView {
+      after: book.surveys.get(index - 1)?.flown_at,
+      until: book.surveys.get(index)?.flown_at,
+      loads: period.load_count,
+      arrived_m3: period.total_arrived(),
+      left_m3: period.left,
+      expected_change_m3: expected,
+      surveyed_change_m3: surveyed,
+      unexplained_m3: surveyed.map(change => change - expected),
+      used_in_fit: surveyed is some(change)
+        and site.calibration.learns_from(book.area, period, change),
     }
   })
 

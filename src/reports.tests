@@ -1,4 +1,5 @@
 import keys
+import tasks
 import server/scenarios
 import ./scene { Trip, lay_out, with_server }
 
@@ -20,8 +21,8 @@ test "the totals count a stockpile's soil once as excavation, and leave out a vo
 
 test "only the engineer reads a report" {
   with_server(() => {
-    (site, _) = lay_out()
-    for report in ["totals", "factors"] {
+    (site, at) = lay_out()
+    for report in ["totals", "factors", "progress", "areas/{at.bank}/periods"] {
       statuses = [site.engineer, site.hauler, site.surveyor].map(
         who => who.get("{site.path}/{report}").status()
       )
@@ -46,5 +47,71 @@ test "the factors follow the surveys, and go back when those are voided" {
     for id in 1..=2 { _ = site.surveyor.post("{site.path}/surveys/{id}/void", "") }
     clay = site.engineer.get("{site.path}/factors")
     expect clay.json_at("items.0.fitted") == clay.json_at("items.0.estimate")
+  })
+}
+
+test "progress is the latest survey and the loads since" {
+  with_server(() => {
+    (site, at) = lay_out()
+    _ = site.survey(at.clay_cut, "2027-01-01T12:00:00Z", 500)
+    _ = site.haul(Trip { from: at.clay_cut, to: at.bank, loose: 130 })
+    report = site.engineer.get("{site.path}/progress")
+    expect report.json_at("items.0")
+      == `{"area_id":1,"measure":"bank","surveyed_at":"2027-01-01T12:00:00.000Z",`
+        + `"surveyed_m3":500.00,"now_m3":600.00,"remaining_m3":1400.00}`
+    expect report.json_at("items.3")
+      == `{"area_id":4,"measure":"compacted","surveyed_at":null,`
+        + `"surveyed_m3":null,"now_m3":90.00,"remaining_m3":810.00}`
+  })
+}
+
+test "a period shows what its loads don't explain" {
+  with_server(() => {
+    (site, at) = lay_out()
+    _ = site.haul(Trip { from: at.clay_cut, to: at.bank, loose: 130 })
+    _ = site.survey(at.bank, noon, 900)
+    expect site.engineer.get("{site.path}/areas/{at.bank}/periods").json_at("items.0")
+      == `{"after":null,"until":"2027-02-01T12:00:00.000Z","loads":1,"arrived_m3":130.00,"left_m3":0.00,`
+        + `"expected_change_m3":90.00,"surveyed_change_m3":900.00,"unexplained_m3":810.00,`
+        + `"used_in_fit":false}`
+    expect site.engineer.get("{site.path}/areas/99/periods").status() == 404
+  })
+}
+
+fn loads_by_period(site: scene.TestSite, area_id: Int) -> List<Int> {
+  reply = site.engineer.get("{site.path}/areas/{area_id}/periods")
+  List.filled_by(reply.int_at("items.size"), i => reply.int_at("items.{i}.loads"))
+}
+
+test "each load is in one period at each end, though loads and surveys come at once and out of order" {
+  with_server(() => {
+    (site, at) = lay_out()
+    times =
+      ["12:00:00", "10:00:00", "10:00:00.000001", "08:00:00"].map(time => "2027-02-01T{time}Z")
+    statuses = tasks.map_index(8, i => {
+      if i < 4 {
+        return site.survey([at.clay_cut, at.bank][i / 2], times[i % 2], 50).status()
+      }
+
+      trip = Trip {
+        ticket: "T{i}",
+        from: at.clay_cut,
+        to: at.bank,
+        left_at: times[i - 4],
+        arrived_at: noon,
+      }
+
+      site.haul(trip).status()
+    })
+
+    expect statuses.all(status => status == 201)
+    expect loads_by_period(site, at.clay_cut) == [2, 2, 0]
+    expect loads_by_period(site, at.bank) == [0, 4, 0]
+
+    // Voiding a survey joins the periods on each side of it.
+    first = site.engineer.get("{site.path}/surveys?area_id={at.clay_cut}").int_at("items.0.id")
+    _ = site.engineer.post("{site.path}/surveys/{first}/void", "")
+    expect loads_by_period(site, at.clay_cut).size == 2
+      and loads_by_period(site, at.clay_cut).sum() == 4
   })
 }
