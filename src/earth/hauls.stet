@@ -1,0 +1,136 @@
+// Shares out the soil that's left among the fills that need it. As much as possible is placed, and
+// among the ways to do that, the one with the least hauling is chosen.
+//
+// Amounts are whole compacted cubic metres at both ends, which makes this a minimum-cost flow.
+import graph
+import ./layout { Area }
+import ./soil { Factors }
+
+pub data Source { area: Area, factors: Factors, available: u32 }
+pub data Need { area: Area, wanted: u32 }
+
+// `source` and `need` are positions in the lists that were given.
+pub data Haul { source: Size, need: Size, amount: u32 }
+
+// `spare` has an amount for each source, and `lacking` one for each need.
+pub data Plan { hauls: List<Haul>, spare: List<Int>, lacking: List<Int> }
+
+pub spec fn is_forbidden(from: Area, to: Area) -> Bool {
+  from.soil() is some(soil) and to.purpose is :fill(forbids, _) and forbids.has(soil.soil_type)
+}
+
+pub spec fn taken_from(hauls: [Haul], source: Int) -> Int {
+  hauls.sum(haul => if haul.source == source { Int(haul.amount) } else { 0 })
+}
+
+pub spec fn brought_to(hauls: [Haul], need: Int) -> Int {
+  hauls.sum(haul => if haul.need == need { Int(haul.amount) } else { 0 })
+}
+
+// The library's solver proposes the hauls, and this checks them.
+pub fn plan(sources: [Source], needs: [Need]) -> Plan {
+  claim every haul in result.hauls {
+    haul.source < sources.size
+      and haul.need < needs.size
+      and not is_forbidden(sources[haul.source].area, needs[haul.need].area)
+  }
+
+  // No soil is lost or invented.
+  claim result.spare.size == sources.size and result.lacking.size == needs.size
+  claim every i in 0..sources.size {
+    result.spare[i] >= 0 and taken_from(result.hauls, i) + result.spare[i] == sources[i].available
+  }
+
+  claim every j in 0..needs.size {
+    result.lacking[j] >= 0 and brought_to(result.hauls, j) + result.lacking[j] == needs[j].wanted
+  }
+
+  // Nothing is bought for a fill while soil that could go there is thrown away.
+  claim wastes_nothing(result, sources, needs)
+
+  hauls = cheapest_hauls(sources, needs)
+  var spare = sources.map(source => Int(source.available))
+  var lacking = needs.map(need => Int(need.wanted))
+  for at, haul in hauls {
+    invariant spare.size == sources.size and lacking.size == needs.size
+    invariant every i in 0..sources.size {
+      taken_from(hauls[..at], i) + spare[i] == sources[i].available
+    }
+
+    invariant every j in 0..needs.size {
+      brought_to(hauls[..at], j) + lacking[j] == needs[j].wanted
+    }
+
+    spare[haul.source] -= haul.amount
+    lacking[haul.need] -= haul.amount
+  }
+
+  proposed = Plan { hauls, spare, lacking }
+  if not is_sound(proposed, sources, needs) { panic("the solver's hauls break a rule") }
+  proposed
+}
+
+fn can_haul(source: Source, need: Need) -> Bool {
+  layout.trip_refusal(source.area, need.area) is none
+}
+
+fn is_sound(plan: Plan, sources: [Source], needs: [Need]) -> Bool {
+  plan.hauls.all(
+    haul => haul.source < sources.size
+      and haul.need < needs.size
+      and can_haul(sources[haul.source], needs[haul.need])
+  )
+    and plan.spare.all(amount => amount >= 0)
+    and plan.lacking.all(amount => amount >= 0)
+    and wastes_nothing(plan, sources, needs)
+}
+
+fn wastes_nothing(plan: Plan, sources: [Source], needs: [Need]) -> Bool {
+  every i in 0..sources.size {
+    every j in 0..needs.size {
+      plan.spare[i] == 0 or plan.lacking[j] == 0 or not can_haul(sources[i], needs[j])
+    }
+  }
+}
+
+// In a straight line, in metres.
+pub fn distance(from: Area, to: Area) -> F64 {
+  F64((to.x - from.x).pow(2) + (to.y - from.y).pow(2)).sqrt()
+}
+
+// What it takes to deliver one compacted cubic metre, in loose cubic metres times decimetres.
+fn cost(source: Source, need: Need) -> u32 {
+  loose = F64(source.factors.swell) / F64(source.factors.compaction)
+  decimetres = 10 * distance(source.area, need.area)
+  u32((loose * decimetres).round().to_int() else panic("factors and coordinates are bounded"))
+}
+
+// The nodes are the sources, the needs, and then a start and an end. The first edges are the
+// possible hauls.
+fn cheapest_hauls(sources: [Source], needs: [Need]) -> List<Haul> {
+  var possible = List<Haul>()
+  for i, source in sources {
+    for j, need in needs {
+      if can_haul(source, need) {
+        possible.push(Haul { source: i, need: j, amount: need.wanted })
+      }
+    }
+  }
+
+  start = sources.size + needs.size
+  end = start + 1
+  var edges = possible.map(haul => (Int(haul.source), sources.size + haul.need))
+  for i in 0..sources.size { edges.push((start, i)) }
+  for j in 0..needs.size { edges.push((sources.size + j, end)) }
+
+  capacities = possible.map(haul => haul.amount)
+    + sources.map(source => source.available)
+    + needs.map(need => need.wanted)
+  var costs = possible.map(haul => cost(sources[haul.source], needs[haul.need]))
+  costs.grow_to(edges.size, 0)
+
+  network = graph.Network.from_edges(end + 1, edges) else panic("each edge joins two of the nodes")
+  flow = network.min_cost_flow(start, end, capacities, costs, Int.max_value())
+  for edge, edit haul in possible { haul.amount = flow.edge_flows[edge] }
+  possible.filter(haul => haul.amount > 0)
+}
