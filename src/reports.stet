@@ -7,6 +7,8 @@ import server/verbs { Verbs }
 import ./access { Member }
 import ./earth/soil { Factors, Volume }
 import ./earth/progress { Measure }
+import ./earth/forecast { Forecast }
+import ./earth/layout { Soil }
 import ./records
 
 pub fn add_routes(edit router: http.Router<Text>) {
@@ -14,6 +16,7 @@ pub fn add_routes(edit router: http.Router<Text>) {
   router.query("GET /sites/:site/factors", show_factors)
   router.query("GET /sites/:site/progress", show_progress)
   router.query("GET /sites/:site/areas/:id/periods", show_periods)
+  router.query("GET /sites/:site/forecast", show_forecast)
 }
 
 data TotalsView is Json {
@@ -132,4 +135,14 @@ fn show_periods(member: Member, edit tx: Tx, id: Int) -> Items<PeriodView> {
   })
 
   Items { items }
+}
+
+fn show_forecast(member: Member, edit tx: Tx) -> Forecast {
+  site = records.reconcile(edit tx, member)
+  soils = site.materials.map(material => Soil {
+    material_id: material.id.value,
+    soil_type: material.soil_type,
+  })
+
+  forecast.forecast(site.books, soils, site.calibration)
 }

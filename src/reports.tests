@@ -22,7 +22,7 @@ test "the totals count a stockpile's soil once as excavation, and leave out a vo
 test "only the engineer reads a report" {
   with_server(() => {
     (site, at) = lay_out()
-    for report in ["totals", "factors", "progress", "areas/{at.bank}/periods"] {
+    for report in ["totals", "factors", "progress", "forecast", "areas/{at.bank}/periods"] {
       statuses = [site.engineer, site.hauler, site.surveyor].map(
         who => who.get("{site.path}/{report}").status()
       )
@@ -113,5 +113,19 @@ test "each load is in one period at each end, though loads and surveys come at o
     _ = site.engineer.post("{site.path}/surveys/{first}/void", "")
     expect loads_by_period(site, at.clay_cut).size == 2
       and loads_by_period(site, at.clay_cut).sum() == 4
+  })
+}
+
+test "the forecast suggests hauls, and what to dispose of and to buy" {
+  with_server(() => {
+    (site, _) = lay_out()
+    forecast = site.engineer.get("{site.path}/forecast")
+    expect forecast.text_at("outcome") == "surplus_and_shortfall"
+    expect forecast.json_at("hauls")
+      == `[{"from_area_id":1,"to_area_id":4,"material_id":1,"loose_m3":1300,"compacted_m3":900,"distance_m":300},`
+        + `{"from_area_id":2,"to_area_id":5,"material_id":2,"loose_m3":560,"compacted_m3":460,"distance_m":400}]`
+    expect forecast.json_at("to_dispose") == `[{"area_id":1,"material_id":1,"loose_m3":1300}]`
+    expect forecast.json_at("to_buy")
+      == `[{"area_id":5,"compacted_m3":140,"choices":[{"material_id":2,"loose_m3":170}]}]`
   })
 }

@@ -1,0 +1,107 @@
+import ./layout { AreaVolume }
+import ./ledger { Ledger, Load }
+import ./samples { book_of, clay, cut, estimates, fill, load, pile, sand, supplier, tip }
+
+fn forecast_after(books: [Book], loads: [Load] = []) -> Forecast {
+  var ledger = Ledger(books)
+  for each_load in loads { ledger.record(each_load) }
+  now = ledger.books.values()
+  forecast(now, [clay, sand], calibration.calibrate(now, estimates()))
+}
+
+test "a cut as large as its fill falls short, since clay packs smaller" {
+  found = forecast_after([book_of(cut(1, clay, 1000)), book_of(fill(2, design: 1000, x: 250))])
+  expect found.outcome == :shortfall and found.shortfall_compacted_m3 == 100
+  expect found.hauls == [
+    SuggestedHaul {
+      from_area_id: 1,
+      to_area_id: 2,
+      material_id: 1,
+      loose_m3: 1300,
+      compacted_m3: 900,
+      distance_m: 250,
+    },
+  ]
+  expect found.to_buy[0].choices
+    == [Choice { material_id: 1, loose_m3: 144 }, Choice { material_id: 2, loose_m3: 120 }]
+}
+
+test "moving soil to a pile or a fill doesn't change how the site will end" {
+  books = [book_of(cut(1, clay, 2000)), book_of(pile(2, clay)), book_of(fill(3, design: 900))]
+  loads = [load(1, 2, 650, at: 1), load(2, 3, 130, at: 2), load(1, 3, 260, at: 3)]
+  found = forecast_after(books, loads[..each(0..=3)])
+  expect found.outcome == :surplus and found.surplus_loose_m3 == 1300
+}
+
+test "dumping the surplus and buying the shortfall balances the site" {
+  books = [
+    book_of(cut(1, clay, 100)),
+    book_of(fill(2, [:clay], 50)),
+    book_of(supplier(3, sand)),
+    book_of(tip(4)),
+  ]
+  found = forecast_after(books)
+  expect found.outcome == :surplus_and_shortfall and found.hauls.is_empty()
+  expect found.to_dispose == [Disposal { area_id: 1, material_id: 1, loose_m3: 130 }]
+  expect found.to_buy == [
+    Purchase { area_id: 2, compacted_m3: 50, choices: [Choice { material_id: 2, loose_m3: 60 }] },
+  ]
+  expect forecast_after(books, [load(1, 4, 130, at: 1), load(3, 2, 60, at: 1)]).outcome == :balanced
+}
+
+test "the first surveys warn of a surplus that the estimates hid" {
+  loads = [load(1, 2, 1000, at: 1), load(1, 2, 300, at: 1)]
+  (source, bank) = (cut(1, clay, 100_000), fill(2, design: 90_000))
+  expect forecast_after([book_of(source), book_of(bank)], loads).outcome == :balanced
+
+  // The first 1,000 m3 packed to 960, and not 900. So the factor is now 0.95.
+  found = forecast_after([book_of(source, [(2, 1000)]), book_of(bank, [(2, 960)])], loads)
+
+  // (99,000 * 0.95 - 89,040) * 1.3 / 0.95
+  expect found.outcome == :surplus and found.surplus_loose_m3 == 6856
+}
+
+test "an overdug cut, an overdrawn pile and an overfilled fill leave nothing to do" {
+  books = [book_of(cut(1, clay, 10)), book_of(pile(2, clay)), book_of(fill(3, design: 10))]
+  found = forecast_after(books, [load(1, 3, 130, at: 1), load(2, 3, 130, at: 1)])
+  expect found.outcome == :balanced and found.hauls.is_empty()
+}
+
+type Index = Int where 0 <= it <= 2
+type Hour = Int where 0 <= it <= 4
+data Trip { from: Index, to: Index, loose: soil.LoadVolume, at: Hour }
+
+test "whatever was recorded, the fill that forbids clay is offered none, and each fill is finished" (
+  designs: [AreaVolume; 4],
+  measured: [[AreaVolume; 2]; 5],
+  trips: List<Trip>,
+) {
+  areas = [
+    cut(0, clay, designs[0]),
+    cut(1, sand, designs[1]),
+    pile(2, clay),
+    fill(3, [], designs[2]),
+    fill(4, [:clay], designs[3]),
+  ]
+  var ledger =
+    Ledger(areas.map(area => book_of(area, [(1, measured[area.id][0]), (3, measured[area.id][1])])))
+  for trip in trips {
+    if layout.trip_refusal(areas[trip.from], areas[trip.to + 2]) is none {
+      ledger.record(load(trip.from, trip.to + 2, trip.loose, trip.at))
+    }
+  }
+
+  books = ledger.books.values()
+  fitted = calibration.calibrate(books, estimates())
+  found = forecast(books, [clay, sand], fitted)
+  expect found.hauls.all(haul => haul.to_area_id != 4 or haul.from_area_id == 1)
+  expect found.to_buy.all(
+    buy => buy.area_id != 4 or buy.choices.map(choice => choice.material_id) == [2]
+  )
+  for id in 3..=4 {
+    lacks = max(designs[id - 1] - progress.volume_now(books[id], fitted), 0)
+    hauled = found.hauls.sum(haul => if haul.to_area_id == id { haul.compacted_m3 } else { 0 })
+    bought = found.to_buy.sum(buy => if buy.area_id == id { buy.compacted_m3 } else { 0 })
+    expect (Volume(hauled + bought) - lacks).abs() <= 0.5
+  }
+}
