@@ -1,5 +1,8 @@
+import server/access_test { Customer }
+import server/request_search
 import server/scenarios
-import ./scene { add_account, admin, with_server }
+import server/test_db
+import ./scene { TestSite, Trip, add_account, admin, join, lay_out, with_server }
 
 with scenarios
 with Keys, KeyChecks = scene.fake_keys()
@@ -11,4 +14,79 @@ test "only staff hand out tokens, and a new token ends the last one" {
     expect admin().post("/accounts/2/token", "").status() == 201
     expect ann.post("/accounts/2/token", "").status() == 401
   })
+}
+
+// A site that has one of everything.
+fn busy_site(name: Str) -> TestSite {
+  (site, at) = lay_out(name)
+  _ = site.haul(Trip { ticket: "{name}-1", from: at.clay_cut, to: at.clay_pile })
+  _ = site.haul(Trip { ticket: "{name}-2", from: at.clay_pile, to: at.bank })
+  _ = site.survey(at.clay_cut, "2027-02-01T12:00:00Z", 10)
+  _ = site.survey(at.bank, "2027-02-01T12:00:00Z", 9)
+
+  revised = `{"name":"NAME bank","kind":"fill","x":0,"y":0,"design_m3":950,"forbids":["peat"]}`
+  _ = site.engineer.put("{site.path}/areas/{at.bank}", revised.replace("NAME", name))
+  site
+}
+
+fn set_up_site(name: Str) -> Customer {
+  site = busy_site(name)
+  id = site.path.trim_prefix("/sites/")
+  field_crew = [site.hauler, site.surveyor]
+  Customer {
+    people: [site.engineer, site.hauler, site.surveyor],
+    never_changes: [
+      (field_crew, "select * from member where site_id = {id}"),
+      (field_crew, "select * from material where site_id = {id}"),
+      (field_crew, "select * from area where site_id = {id}"),
+      ([site.hauler], "select * from survey where site_id = {id}"),
+      ([site.surveyor], "select * from load where site_id = {id}"),
+    ],
+    never_sees: [([site.surveyor], "select ticket from load")],
+  }
+}
+
+const hiring: Str = "PUT /sites/:site/members/:account_id"
+
+// This finds each route by itself, including any that's added later.
+test "each route keeps sites apart, and members to their jobs" {
+  set_time_limit(10m)
+  exceptions: List<access_test.Exception> = [
+    :untested("/accounts/*"),  // Only staff can call these two.
+    :untested("POST /sites"),
+    :shared_input(hiring, "account_id"),  // Anyone can be hired.
+  ]
+  access_test.run(with_server, set_up_site, exceptions, read_rows: test_db.rows)
+}
+
+fn set_up_leaver(name: Str) -> Customer {
+  site = busy_site(name)
+  spare = join(site.engineer, site.path, "{name} spare", "engineer")
+  removal = site.engineer.new_request("DELETE", "{site.path}/members/{spare.id}", "")
+  Customer {
+    people: [site.engineer, site.hauler, site.surveyor],
+    leavers: [(spare.client, removal)],
+  }
+}
+
+// Hiring is left out, since the test would have the engineer hire the leaver again. sites.tests has
+// a leaver try that route.
+test "someone who has left a site can use none of it" {
+  set_time_limit(10m)
+  access_test.run(with_server, set_up_leaver, [
+    :untested("/accounts/*"),
+    :untested("POST /sites"),
+    :untested(hiring),
+  ])
+}
+
+test "no run of requests gets a 500" (seed: request_search.Seed) {
+  set_time_limit(10m)
+  request_search.run(
+    with_server,
+    seed,
+    set_up_site,
+    except: ["/accounts/*", "POST /sites"],
+    requests: 250,
+  )
 }

@@ -42,6 +42,7 @@ test "only an engineer changes who works on the site" {
     expect cy.client.get("{site.path}/members").int_at("items.size") == 4
     expect site.engineer.delete(seat).status() == 204
     expect cy.client.get("{site.path}/members").status() == 404
+    expect cy.client.put(seat, `{"job":"engineer"}`).status() == 404
   })
 }
 
