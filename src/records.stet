@@ -1,6 +1,7 @@
 // Reads what a site has recorded, for the engineer's reports.
 import sql { Row }
 import server/db { Tx }
+import server/http
 import ./access { Member }
 import ./earth/calibration { Calibration }
 import ./materials { Material }
@@ -39,9 +40,16 @@ pub fn read_ledger(edit tx: Tx, member: Member) -> Ledger {
 
 pub data Reconciled { materials: List<Material>, books: List<Book>, calibration: Calibration }
 
-pub fn reconcile(edit tx: Tx, member: Member) -> Reconciled {
-  books = read_ledger(edit tx, member).books.values()
-  materials = tx.all<Material>("select * from {access.materials(member)} order by id")
+// The fit runs after the snapshot has ended, and shares its core with other requests.
+pub fn reconcile(member: Member, request: http.Request) -> Reconciled {
+  (books, materials) = db.snapshot(tx => {
+    (
+      read_ledger(edit tx, member).books.values(),
+      tx.all<Material>("select * from {access.materials(member)} order by id"),
+    )
+  })
+
   estimates = Map.of(materials, material => (material.id.value, material.estimate))
-  Reconciled { calibration: calibration.calibrate(books, estimates), materials, books }
+  fitted = request.compute(() => calibration.calibrate(books, estimates))
+  Reconciled { materials, books, calibration: fitted }
 }

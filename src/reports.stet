@@ -12,11 +12,14 @@ import ./earth/layout { Soil }
 import ./records
 
 pub fn add_routes(edit router: http.Router<Text>) {
-  router.query("GET /sites/:site/totals", show_totals)
-  router.query("GET /sites/:site/factors", show_factors)
-  router.query("GET /sites/:site/progress", show_progress)
-  router.query("GET /sites/:site/areas/:id/periods", show_periods)
-  router.query("GET /sites/:site/forecast", show_forecast)
+  // A full site has 100,000 surveys to read, or periods to write, at one go.
+  router.with(http.Options { cpu: 2s }, group => {
+    group.query("GET /sites/:site/totals", show_totals)
+    group.read("GET /sites/:site/factors", show_factors)
+    group.read("GET /sites/:site/progress", show_progress)
+    group.read("GET /sites/:site/areas/:id/periods", show_periods)
+    group.read("GET /sites/:site/forecast", show_forecast)
+  })
 }
 
 data TotalsView is Json {
@@ -54,8 +57,8 @@ data FactorsView is Json {
   compaction_evidence_m3: Volume,
 }
 
-fn show_factors(member: Member, edit tx: Tx) -> Items<FactorsView> {
-  site = records.reconcile(edit tx, member)
+fn show_factors(member: Member, request: http.Request) -> Items<FactorsView> {
+  site = records.reconcile(member, request)
   items = site.materials.map(material => {
     fitted = site.calibration.materials[material.id.value]
     FactorsView {
@@ -82,8 +85,8 @@ data ProgressView {
 
 ProgressView is Json { writes_null = true }
 
-fn show_progress(member: Member, edit tx: Tx) -> Items<ProgressView> {
-  site = records.reconcile(edit tx, member)
+fn show_progress(member: Member, request: http.Request) -> Items<ProgressView> {
+  site = records.reconcile(member, request)
   items = site.books.map(book => {
     now = progress.volume_now(book, site.calibration)
     ProgressView {
@@ -113,8 +116,8 @@ data PeriodView {
 
 PeriodView is Json { writes_null = true }
 
-fn show_periods(member: Member, edit tx: Tx, id: Int) -> Items<PeriodView> {
-  site = records.reconcile(edit tx, member)
+fn show_periods(member: Member, request: http.Request, id: Int) -> Items<PeriodView> {
+  site = records.reconcile(member, request)
   book = site.books.first_where(book => book.area.id == id) else fail error.not_found()
   items = List.filled_by(book.periods.size, index => {
     period = book.periods[index]
@@ -137,12 +140,12 @@ fn show_periods(member: Member, edit tx: Tx, id: Int) -> Items<PeriodView> {
   Items { items }
 }
 
-fn show_forecast(member: Member, edit tx: Tx) -> Forecast {
-  site = records.reconcile(edit tx, member)
+fn show_forecast(member: Member, request: http.Request) -> Forecast {
+  site = records.reconcile(member, request)
   soils = site.materials.map(material => Soil {
     material_id: material.id.value,
     soil_type: material.soil_type,
   })
 
-  forecast.forecast(site.books, soils, site.calibration)
+  request.compute(() => forecast.forecast(site.books, soils, site.calibration))
 }
