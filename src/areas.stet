@@ -59,6 +59,11 @@ fn Description.check_fields(self) {
   if (@forbids is not none) != (@kind is :fill) {
     fail error.bad_request("forbids is needed for a fill, and only for a fill.")
   }
+
+  // The plan searches this list for every source, so it has to stay short.
+  if @forbids is some(types) and Set.of(types).size < types.size {
+    fail error.bad_request("forbids names a type twice.")
+  }
 }
 
 data AreaView is Json, Row { id: Id<Areas>, description: Flat<Description> }

@@ -37,6 +37,7 @@ test "an area has just the fields of its kind" {
       `"kind":"fill","design_m3":1`,
       `"kind":"fill","forbids":[]`,
       `"kind":"fill","design_m3":1,"forbids":["caly"]`,
+      `"kind":"fill","design_m3":1,"forbids":["clay","clay"]`,
       `"kind":"fill","design_m3":-1,"forbids":[]`,
       `"kind":"excavation","design_m3":1`,
       `"kind":"stockpile","material_id":1,"forbids":[]`,
