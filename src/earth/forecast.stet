@@ -109,6 +109,8 @@ fn choices_for(
     soils.any(soil => soil.material_id == choice.material_id and not forbids.has(soil.soil_type))
   }
 
+  claim result.size == soils.count(soil => not forbids.has(soil.soil_type))
+
   soils.filter(soil => not forbids.has(soil.soil_type)).map(soil => Choice {
     material_id: soil.material_id,
     loose_m3: in_trucks(compacted, calibration.factors(soil.material_id)),

@@ -52,11 +52,12 @@ pub fn plan(sources: [Source], needs: [Need]) -> Plan {
   var spare = sources.map(source => Int(source.available))
   var lacking = needs.map(need => Int(need.wanted))
   for at, haul in hauls {
-    invariant spare.size == sources.size and lacking.size == needs.size
+    // Each source's soil is in the hauls so far, or is still spare.
     invariant every i in 0..sources.size {
       taken_from(hauls[..at], i) + spare[i] == sources[i].available
     }
 
+    // What each fill needs is in the hauls so far, or is still lacking.
     invariant every j in 0..needs.size {
       brought_to(hauls[..at], j) + lacking[j] == needs[j].wanted
     }

@@ -20,6 +20,13 @@ pub data Area { id: Int, x: Coordinate, y: Coordinate, purpose: Purpose }
 
 // The soil that a truck picks up here. It's none if soil never leaves this area.
 pub fn Area.soil(self) -> Soil? {
+  // Other claims rest on this.
+  claim if @purpose is :excavation(soil, _) | :stockpile(soil) | :supplier(soil) {
+    result == soil
+  } else {
+    result is none
+  }
+
   match @purpose {
     :excavation(soil, _) | :stockpile(soil) | :supplier(soil) => soil
     :fill(_, _) | :tip => none
