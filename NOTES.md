@@ -17,3 +17,16 @@ The spec is a brief, so these were decided here. The owner may want them otherwi
 5. The plan neither loses nor invents soil: what a source has left is hauled or disposed of, and what a fill lacks is hauled or bought.
 6. I'm never told to buy soil for a fill while I dispose of soil that it would take.
 7. Only a site's members see it, and each does only their own job on it.
+
+## Other rules
+- An engineer can't change or remove their own membership, so a site always has one. The admin sees a site only as a member of it.
+- A ticket is unique among one hauler account's live loads on a site, ignoring case. It has no spaces. A firm with two accounts could enter it twice.
+- A load or a survey is dated between 1970 and five minutes from now. Either may be entered late, and every report then takes it into account.
+- An area has one live survey at an instant. Before its first survey it's taken to start from nothing, so survey an area that's already begun before recording its first load.
+- An area's kind and material never change, and it can't be deleted once it has a load or a survey, even a voided one.
+- A fill's `forbids`, or a material's type, can't be changed so that a live load would be forbidden.
+- A load may overdraw a stockpile or take an area past its design, since tickets come out of order. What remains then shows as negative, and the forecast takes it as nothing.
+- Swell is 0.9 to 2, and compaction 0.6 to 1.5. A period whose loads and surveys imply a factor outside those is left out of the fit, and has `used_in_fit: false`. Its survey still counts for progress.
+- The engineer's estimate of a factor counts as much as 200 bank m³ of measurements.
+- The forecast assumes that every excavation is dug to its design and every stockpile is cleared. It's in whole cubic metres, each rounded by itself, and suggests hauls only to fills.
+- A load is at most 1,000 m³, and an area's design or survey at most 100,000,000 m³.

@@ -1,3 +1,87 @@
 # Earth Dug, Hauled and Packed
 
-An HTTP service on Postgres that reconciles truckloads of soil with aerial surveys.
+An HTTP service on Postgres that reconciles truckloads of soil with aerial surveys. Haulers record loads, a mapping firm enters the volumes it measures, and the service learns how each material swells and compacts. The site engineer gets what remains to be moved, suggested hauls, and an estimate of the soil to buy or dispose of.
+
+Soil has three volumes, all in cubic metres: **bank** in the ground, **loose** in a truck or a stockpile, and **compacted** in a fill. A material's `swell` is loose over bank, and its `compaction` is compacted over bank.
+
+## Running it
+Build it with `stet build`, and give it a database on Postgres 14 or later. It makes its own tables, and several copies can share them. `HOST` and `PORT` default to 127.0.0.1 and 8080.
+
+```sh
+export ADMIN_TOKEN=$(openssl rand -hex 16)
+DATABASE_URL=postgres://user:password@127.0.0.1/earthworks tmp/main &
+```
+
+Then, on an empty database:
+
+```sh
+call() { curl -sS -H "Authorization: Bearer $1" -X "$2" "127.0.0.1:8080$3" ${4:+--json} ${4:+"$4"}; echo; }
+account() {
+  id=$(call $ADMIN_TOKEN POST /accounts '{"name":"'$1'","role":"member"}' | jq .id)
+  call $ADMIN_TOKEN POST /accounts/$id/token | jq -r .token
+}
+engineer=$(account Eve) hauler=$(account Hal) surveyor=$(account Sue)  # accounts 2, 3 and 4
+
+call $ADMIN_TOKEN POST /sites '{"name":"Bypass","engineer_id":2}'
+call $engineer PUT /sites/1/members/3 '{"job":"hauler"}'
+call $engineer PUT /sites/1/members/4 '{"job":"surveyor"}'
+call $engineer POST /sites/1/materials '{"name":"Till","soil_type":"clay"}'
+call $engineer POST /sites/1/areas '{"name":"Hill","kind":"excavation","x":0,"y":0,"material_id":1,"design_m3":10000}'
+call $engineer POST /sites/1/areas '{"name":"Ramp","kind":"fill","x":300,"y":400,"forbids":["peat"],"design_m3":9000}'
+call $engineer GET /sites/1/forecast | jq .outcome  # "balanced"
+
+for n in $(seq 100); do
+  call $hauler POST /sites/1/loads '{"ticket":"T'$n'","from_area_id":1,"to_area_id":2,"loose_m3":13,
+    "left_at":"2026-05-04T08:00:00Z","arrived_at":"2026-05-04T08:10:00Z"}' > /dev/null
+done
+call $surveyor POST /sites/1/surveys '{"area_id":1,"flown_at":"2026-05-04T18:00:00Z","volume_m3":1000}'
+call $surveyor POST /sites/1/surveys '{"area_id":2,"flown_at":"2026-05-04T18:00:00Z","volume_m3":960}'
+call $engineer GET /sites/1/forecast | jq '.outcome, .surplus_loose_m3'  # "surplus", 698
+```
+
+## The API
+Send a bearer token. The admin adds accounts (`POST /accounts`), gives each a token that replaces its last (`POST /accounts/:id/token`), and opens sites (`POST /sites`). `GET /sites` lists your own. The rest is under `/sites/:site`, and is 404 to anyone who isn't a member.
+
+| Route | Who | What |
+|-|-|-|
+| `GET /members`, `PUT` or `DELETE /members/:account_id` | Engineer | A `job`: `engineer`, `hauler` or `surveyor` |
+| `POST /materials`, `PUT /materials/:id` | Engineer | `name`, `soil_type`, and optionally `estimate: {swell, compaction}` in place of the type's usual factors |
+| `POST /areas`, `PUT` or `DELETE /areas/:id` | Engineer | `name`, `kind`, `x` and `y` in whole metres, and the kind's fields below |
+| `GET /materials`, `GET /areas` | Any member | |
+| `POST /loads` | Hauler | `ticket`, `from_area_id`, `to_area_id`, `loose_m3`, `left_at`, `arrived_at` |
+| `GET /loads?area_id=&ticket=`, `POST /loads/:id/void` | Engineer, or a hauler for their own | To correct a load, void it and enter it again |
+| `POST /surveys` | Surveyor | `area_id`, `flown_at`, `volume_m3` |
+| `GET /surveys?area_id=`, `POST /surveys/:id/void` | Engineer or surveyor | A surveyor voids only their own |
+| `GET /totals` | Engineer | Loose volume hauled, excavated, bought, stockpiled, placed and disposed of, by the tickets |
+| `GET /factors` | Engineer | Each material's estimated and fitted factors, and the loose volume that they were learned from |
+| `GET /progress` | Engineer | Each area's latest survey, its volume now, and what remains |
+| `GET /areas/:id/periods` | Engineer | The loads between each survey and the next, beside the change that was surveyed |
+| `GET /forecast` | Engineer | `outcome`, suggested `hauls`, `to_dispose` and `to_buy` |
+
+| `kind` | Fields | A survey gives |
+|-|-|-|
+| `excavation` | `material_id`, `design_m3` (bank) | All that has been dug so far, in bank volume |
+| `stockpile` | `material_id` | What's in the pile, in loose volume |
+| `fill` (an embankment) | `forbids` (soil types), `design_m3` (compacted) | All that has been placed so far, in compacted volume |
+| `supplier` | `material_id` | Not surveyed |
+| `tip` | None | Not surveyed |
+
+The soil types are `topsoil`, `peat`, `clay`, `silt`, `sand`, `gravel`, `rock` and `contaminated`. An `outcome` is `balanced`, `surplus`, `shortfall`, or `surplus_and_shortfall` when the spare soil is forbidden where it's needed.
+
+Lists other than reports take `limit`, and `after` from the last page's `next`. A write can be retried safely with an `idempotency-key` header. An error is `{"error": "…"}`, usually with a `code` such as `forbidden_soil` or `duplicate_ticket`.
+
+## How it estimates
+Excavation surveys give each material's swell, and fill surveys then give its compaction, by least squares, so a fill can mix materials. An area's volume now is its latest survey plus the loads since, converted by the fitted factors. The suggested hauls place as much soil as the fills allow, with the least loose volume times straight-line distance. NOTES.md has the finer rules.
+
+A site can have 50 materials, 500 areas, 100,000 surveys and 1,000,000 loads, counting voided ones. At that size a report took under 1.5 s, and the server under 200 MB (slow/full_site.sh).
+
+## What's proved, and what's tested
+**Proved,** of the arithmetic in src/earth/:
+- A load to a fill is allowed exactly when the fill doesn't forbid its type, and a stockpile takes only the material that it gives out. A purchase offers only materials that the fill allows.
+- A load is added to exactly one survey period at its source, by when it left, and one at its destination, by when it arrived.
+- Every load adds to the hauling, and only one from an excavation adds to the excavation. A stop at a stockpile changes no other total. What was dug or bought equals what was stockpiled, placed or disposed of.
+- In the plan's compacted volumes, each source's hauls and surplus add up to what it has, and each fill's hauls and shortfall to what it needs.
+
+**Checked on every call:** a plan has no forbidden haul, overdraws no source, overfills no fill, and buys for no fill while disposing of soil that it would take. Before each commit, the database checks that no load is in a fill that forbids it, and that a hauler has no ticket twice.
+
+**Only tested:** the fit (against simulated seasons with known factors), the conversions, what remains in each area, that the hauls are the cheapest (against every plan for small sites), turning a plan into a forecast, reading the rows that feed all of this, the routes, who may do what, and races between callers and between copies of the server.
