@@ -87,6 +87,6 @@ test "no run of requests gets a 500" (seed: request_search.Seed) {
     seed,
     set_up_site,
     except: ["/accounts/*", "POST /sites"],
-    requests: 60,
+    requests: 250,
   )
 }
