@@ -73,7 +73,7 @@ Lists other than reports take `limit`, and `after` from the last page's `next`. 
 ## How it estimates
 Excavation surveys give each material's swell, and fill surveys then give its compaction, by least squares, so a fill can mix materials. An area's volume now is its latest survey plus the loads since, converted by the fitted factors. The suggested hauls place as much soil as the fills allow, with the least loose volume times straight-line distance. NOTES.md has the finer rules.
 
-A site can have 50 materials, 500 areas, 100,000 surveys and 1,000,000 loads, counting voided ones. At that size a report took under 1.5 s, and the server under 200 MB (slow/full_site.sh).
+A site can have 50 materials, 500 areas, 100,000 surveys and 1,000,000 loads, counting voided ones. At that size a report took about 1.5 s, and the server under 200 MB (slow/full_site.sh).
 
 ## What's proved, and what's tested
 **Proved,** of the arithmetic in src/earth/:
