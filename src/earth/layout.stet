@@ -42,6 +42,16 @@ pub fn trip_refusal(from: Area, to: Area) -> Refusal? {
     (result is none) == not forbids.has(soil.soil_type)
   }
 
+  // A stockpile takes just its own material, and a tip takes anything.
+  claim if from.id != to.id and from.soil() is some(soil) and to.purpose is :stockpile(held) {
+    (result is none) == (soil == held)
+  }
+
+  claim if from.id != to.id and from.soil() is not none and to.purpose is :tip { result is none }
+
+  // Nothing goes into an excavation or a supplier, even its own material.
+  claim if to.purpose is :excavation(_, _) | :supplier(_) { result is not none }
+
   // Soil leaves a stockpile as what it went in as, so a pile can't disguise a forbidden type.
   claim if result is none and to.soil() is some(leaving) { from.soil() == leaving }
   claim if result is none { from.soil() is not none and from.id != to.id }

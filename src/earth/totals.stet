@@ -58,3 +58,13 @@ pub fn stockpile_only_adds_hauling(
   by_pile = start.after_trip(from, pile, loose).after_trip(pile, to, loose)
   by_pile == Totals { ..direct, load_count: direct.load_count + 1, hauled: direct.hauled + loose }
 }
+
+// A load that's allowed reaches neither of the panics in `after_trip`, which would stop every
+// report on its site. It's only here to be proved.
+pub fn allowed_trip_can_be_counted(from: Area, to: Area, loose: LoadVolume) -> Totals {
+  require layout.trip_refusal(from, to) is none
+
+  claim never panics
+
+  Totals().after_trip(from, to, loose)
+}
