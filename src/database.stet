@@ -127,5 +127,21 @@ pub Migrations is db.Schema {
         create index survey_by_area on survey (area_id)
         """,
     ),
+    // The trips that layout.trip_refusal refuses, other than for a forbidden type. A mixed
+    // stockpile would get soil past no_forbidden_soil, and any of the others would stop its site's
+    // reports.
+    db_rules.always(
+      "trip_is_possible",
+      "load",
+      """
+        voided_at is not null or exists (
+          select 1 from area source, area destination
+          where source.id = load.from_area_id and destination.id = load.to_area_id
+            and source.id <> destination.id
+            and source.kind in ('excavation', 'stockpile', 'supplier')
+            and (destination.kind in ('fill', 'tip')
+              or (destination.kind = 'stockpile' and destination.material_id = source.material_id)))
+        """,
+    ),
   ]
 }
