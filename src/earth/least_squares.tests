@@ -1,3 +1,5 @@
+import random
+
 fn is_near(found: [F64], wanted: [F64], within: F64) -> Bool {
   found.size == wanted.size and every i in 0..found.size { (found[i] - wanted[i]).abs() <= within }
 }
@@ -35,25 +37,70 @@ test "a factor stops at its limit, and the other makes up for it" {
   expect is_near(fit(mixtures, [1, 1], 0.6, 1.5), [11_700.0 / 15_200, 1.5], 1e-12)
 }
 
+test "a factor that was only pushed to a limit by another doesn't stay there" {
+  // Without limits the third is far below 0.6. But once the second is held, it belongs at 1.5.
+  mixtures = [
+    mix(40_000, 90_000, 78_000),
+    mix(20_000, 10_000, 45_000),
+    Mixture { parts: [(0, 30_000), (2, 10_000)], outcome: 56_000 },
+  ]
+  expect is_near(fit(mixtures, [1, 1, 1], 0.6, 1.5), [1.330849, 0.6, 1.5], 1e-6)
+}
+
+test "a full site's materials can all be exactly at a limit" {
+  limit: F64 = each(0.6, 1.5)
+  mixtures = List.filled_by(50, n => {
+    parts = List.filled_by(50, i => (i, F64(1 + (n * i) % 7) * 100_000.01))
+    Mixture { parts, outcome: limit * parts.sum(part => part.1) }
+  })
+
+  at_limit = List.filled(50, limit)
+  expect is_near(fit(mixtures, at_limit, 0.6, 1.5), at_limit, 1e-6)
+}
+
 fn squared_error(mixtures: [Mixture], factors: [F64]) -> F64 {
   factors.sum(factor => 200 * (factor - 1).powi(2)) + mixtures.sum(mixture => {
     (mixture.parts.sum(part => part.1 * factors[part.0]) - mixture.outcome).powi(2) / mixture.size()
   })
 }
 
-test "no nudge to a free factor lowers the error" (measured: List<([u16; 3], u16)>) {
-  mixtures = measured.map(((amounts, outcome)) => {
-    Mixture { parts: List.filled_by(3, i => (i, F64(amounts[i]) + 1)), outcome: F64(outcome) }
-  })
-
-  factors = fit(mixtures, [1, 1, 1], 0.6, 1.5)
+// The error is convex, so where no nudge lowers it, no distant factors do either.
+fn expect_least_error(mixtures: [Mixture], count: Size) {
+  factors = fit(mixtures, List.filled(count, 1.0), 0.6, 1.5)
   for i, factor in factors {
     expect 0.6 <= factor <= 1.5
-    if factor == 0.6 or factor == 1.5 { continue }
     for step in [-0.01, 0.01] {
+      if (factor == 0.6 and step < 0) or (factor == 1.5 and step > 0) { continue }
       var nudged = copy factors
       nudged[i] += step
       expect squared_error(mixtures, factors) < squared_error(mixtures, nudged)
     }
   }
+}
+
+test "no nudge lowers the error, unless it's past a limit" (measured: List<([u16; 3], u16)>) {
+  mixtures = measured.map(((amounts, outcome)) => {
+    Mixture { parts: List.filled_by(3, i => (i, F64(amounts[i]) + 1)), outcome: F64(outcome) }
+  })
+
+  expect_least_error(mixtures, 3)
+}
+
+// Each mixture could be real, but they disagree, which drives many of the factors to a limit.
+test "nor does one when believable mixtures contradict each other" (seed: u64) {
+  var rng = random.new(seed)
+  count = [2, 3, 4, 6, 50][rng.below(5)]
+  var mixtures = List<Mixture>()
+  for _ in 0..=rng.below(2 * count) {
+    var parts = List<(Int, F64)>()
+    for i in 0..count {
+      if rng.below(2) == 0 { parts.push((i, 1000.0 * F64(1 + rng.below(50)))) }
+    }
+
+    if parts.is_empty() { continue }
+    ratio = [0.6, 1.5, 0.6 + 0.9 * rng.float()][rng.below(3)]
+    mixtures.push(Mixture { parts, outcome: ratio * parts.sum(part => part.1) })
+  }
+
+  expect_least_error(mixtures, count)
 }
