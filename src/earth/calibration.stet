@@ -27,19 +27,42 @@ pub fn calibrate(books: [Book], estimates: Map<Int, Factors>) -> Calibration {
 // Whether a period's loads and surveys could both be right, with factors that some soil has. If
 // not, a ticket is missing or a number was mistyped, and the period is left out of the fit.
 pub fn Calibration.learns_from(self, area: Area, period: Period, surveyed_change: Volume) -> Bool {
+  // An excavation's period is used exactly when its swell is 0.9 to 2.
+  claim if area.purpose is :excavation(_, _) {
+    result
+      == (surveyed_change > 0 and surveyed_change * 9 <= period.left * 10 <= surveyed_change * 20)
+  }
+
+  claim if result { area.purpose is :excavation(_, _) | :fill(_, _) }
+
   match area.purpose {
-    :excavation(_, _) => has_ratio(period.left, surveyed_change, soil.least_swell, soil.most_swell)
+    :excavation(_, _) => {
+      least = finely_scaled(surveyed_change, soil.least_swell, 1, :floor)
+      most = finely_scaled(surveyed_change, soil.most_swell, 1, :ceiling)
+      surveyed_change > 0 and least <= fine(period.left) <= most
+    }
     :fill(_, _) => {
-      var bank: Volume = 0
-      for id, loose in period.arrived { bank += @factors(id).bank_from_loose(loose) }
-      has_ratio(surveyed_change, bank, soil.least_compaction, soil.most_compaction)
+      var least: FineVolume = 0, most: FineVolume = 0
+      for id, loose in period.arrived {
+        least += finely_scaled(loose, soil.least_compaction, @factors(id).swell, :floor)
+        most += finely_scaled(loose, soil.most_compaction, @factors(id).swell, :ceiling)
+      }
+
+      surveyed_change > 0 and least <= fine(surveyed_change) <= most
     }
     :stockpile(_) | :supplier(_) | :tip => false
   }
 }
 
-fn has_ratio(after: Volume, before: Volume, least: Factor, most: Factor) -> Bool {
-  before > 0 and F64(least) <= F64(after) / F64(before) <= F64(most)
+// The limits are worked out to these places and rounded outward, so that a period which is exactly
+// at one is never lost to rounding.
+type FineVolume = Decimal(8)
+
+fn fine(volume: Volume) -> FineVolume { FineVolume.units(volume.units * 1_000_000) }
+
+fn finely_scaled(volume: Volume, times: Factor, over: Factor, rounding: Round) -> FineVolume {
+  fine(volume).mul_div_decimal(times, over, rounding)
+    else panic("a site's volumes are far too small to overflow")
 }
 
 // The closed periods of one book that the fit uses, each with its surveyed change.
