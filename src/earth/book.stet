@@ -116,6 +116,11 @@ pub fn Book.arrive(edit self, at: Moment, material_id: Int, loose: LoadVolume) {
 // How much the surveyed volume grew in a period. An area starts from nothing. It's none for the
 // period that's still open.
 pub fn Book.surveyed_change(self, period: Size) -> Volume? {
+  claim (result is none) == (period >= @surveys.size)
+  claim if result is some(change) {
+    @surveys[period].volume == change + (@surveys.get(period - 1)?.volume else 0)
+  }
+
   end = try @surveys.get(period)
   if period == 0 { end.volume } else { end.volume - @surveys[period - 1].volume }
 }

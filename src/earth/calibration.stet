@@ -13,6 +13,11 @@ pub data Calibration { materials: Map<Int, Fitted> }
 
 pub fn Calibration.factors(self, material_id: Int) -> Factors { @materials[material_id].factors }
 
+// The same for claims, which need a value even for a material that the site doesn't have.
+pub spec fn Calibration.exact_factors(self, material_id: Int) -> Factors {
+  @materials.get(material_id)?.factors else Factors { swell: 1, compaction: 1 }
+}
+
 // `estimates` is by material id, and has every material that the books name.
 pub fn calibrate(books: [Book], estimates: Map<Int, Factors>) -> Calibration {
   var calibration = Calibration {

@@ -16,8 +16,32 @@ pub fn measure(area: Area) -> Measure {
   }
 }
 
+// What `expected_change` has to give, in hundredths.
+pub spec fn exact_change(area: Area, period: Period, calibration: Calibration) -> Int {
+  arrived = period.arrived.entry_list()
+  match area.purpose {
+    :excavation(soil, _) =>
+      calibration.exact_factors(soil.material_id).exact_bank_from_loose(period.left.units)
+    :fill(_, _) => arrived.sum(
+      each_soil => calibration.exact_factors(each_soil.key)
+        .exact_compacted_from_loose(each_soil.value.units)
+    )
+    :stockpile(_) | :tip => arrived.sum(each_soil => each_soil.value.units) - period.left.units
+    :supplier(_) => period.left.units
+  }
+}
+
+// What `volume_now` has to give, in hundredths. No load from before the latest survey comes into
+// it.
+pub spec fn exact_volume(book: Book, calibration: Calibration) -> Int {
+  surveyed = if book.surveys.last() is some(latest) { latest.volume.units } else { 0 }
+  surveyed + exact_change(book.area, book.periods[book.periods.size - 1], calibration)
+}
+
 // How much a survey should find that the area's volume has grown, going by a period's loads.
 pub fn expected_change(area: Area, period: Period, calibration: Calibration) -> Volume {
+  claim result.units == exact_change(area, period, calibration)
+
   match area.purpose {
     :excavation(soil, _) => calibration.factors(soil.material_id).bank_from_loose(period.left)
     :fill(_, _) =>
@@ -29,6 +53,8 @@ pub fn expected_change(area: Area, period: Period, calibration: Calibration) -> 
 
 // What has been dug, piled or placed so far. The latest survey overrules every load before it.
 pub fn volume_now(book: Book, calibration: Calibration) -> Volume {
+  claim result.units == exact_volume(book, calibration)
+
   since = expected_change(book.area, book.periods[book.surveys.size], calibration)
   if book.surveys.last() is some(latest) { latest.volume + since } else { since }
 }
@@ -37,6 +63,13 @@ pub fn volume_now(book: Book, calibration: Calibration) -> Volume {
 // negative for an area that's past its design, and for a pile that has given more than it was
 // given.
 pub fn remaining(area: Area, now: Volume) -> Volume? {
+  claim if area.purpose is :excavation(_, design) | :fill(_, design) {
+    result is some(left) and now + left == design
+  }
+
+  claim if area.purpose is :stockpile(_) { result == now }
+  claim (result is none) == (area.purpose is :supplier(_) | :tip)
+
   match area.purpose {
     :excavation(_, design) | :fill(_, design) => design - now
     :stockpile(_) => now

@@ -37,21 +37,72 @@ pub SoilType is Row
 
 pub data Factors is Json, Row { swell: Swell, compaction: Compaction }
 
-pub fn Factors.bank_from_loose(self, loose: Volume) -> Volume { scaled(loose, 1, @swell) }
+// The whole number that's nearest to `top / bottom`, or the even one at a tie.
+pub spec fn nearest(top: Int, bottom: Int) -> Int {
+  claim if bottom > 0 { -bottom <= 2 * (result * bottom - top) <= bottom }
 
-pub fn Factors.loose_from_bank(self, bank: Volume) -> Volume { scaled(bank, @swell, 1) }
+  if bottom <= 0 { return 0 }
+  (below, over) = (top.floor_div(bottom), top.floor_mod(bottom))
+  if 2 * over < bottom or (2 * over == bottom and below % 2 == 0) { below } else { below + 1 }
+}
+
+// What each conversion has to give. Volumes are in hundredths, and factors in ten-thousandths.
+pub spec fn Factors.exact_loose_from_bank(self, bank: Int) -> Int {
+  nearest(bank * @swell.units, 10_000)
+}
+
+pub spec fn Factors.exact_bank_from_loose(self, loose: Int) -> Int {
+  nearest(loose * 10_000, @swell.units)
+}
+
+pub spec fn Factors.exact_compacted_from_loose(self, loose: Int) -> Int {
+  nearest(loose * @compaction.units, @swell.units)
+}
+
+pub spec fn Factors.exact_loose_from_compacted(self, compacted: Int) -> Int {
+  nearest(compacted * @swell.units, @compaction.units)
+}
+
+pub fn Factors.bank_from_loose(self, loose: Volume) -> Volume {
+  claim result.units == @exact_bank_from_loose(loose.units)
+
+  scaled(loose, 1, @swell)
+}
+
+pub fn Factors.loose_from_bank(self, bank: Volume) -> Volume {
+  claim result.units == @exact_loose_from_bank(bank.units)
+
+  scaled(bank, @swell, 1)
+}
 
 pub fn Factors.compacted_from_loose(self, loose: Volume) -> Volume {
+  claim result.units == @exact_compacted_from_loose(loose.units)
+
   scaled(loose, @compaction, @swell)
 }
 
 pub fn Factors.loose_from_compacted(self, compacted: Volume) -> Volume {
+  claim result.units == @exact_loose_from_compacted(compacted.units)
+
   scaled(compacted, @swell, @compaction)
 }
 
 fn scaled(volume: Volume, times: Factor, over: Factor) -> Volume {
   volume.mul_div_decimal(times, over, :half_even)
     else panic("a site's volumes are far too small to overflow")
+}
+
+// Converting a volume and converting it back neither loses nor invents soil, beyond rounding.
+// It's only here to be proved.
+pub fn conversions_undo_each_other(factors: Factors, volume: Volume) -> Bool {
+  require -10_000_000_000 <= volume <= 10_000_000_000  // All of a site's loads are a tenth of this.
+
+  claim result
+  claim never panics
+
+  by_truck = factors.bank_from_loose(factors.loose_from_bank(volume))
+  by_fill = factors.loose_from_compacted(factors.compacted_from_loose(volume))
+  (by_truck - volume).abs() <= 0.01 and (by_fill - volume).abs() <= 0.02
 }
 
 test "clay swells when it's dug, and shrinks when it's rolled" {
