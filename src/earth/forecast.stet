@@ -1,12 +1,14 @@
 // How a site will end: the hauls that are left, and the soil to dispose of or to buy. It's an
 // estimate, so volumes are whole cubic metres.
+part forecast_terms
+
 import json { Json }
 import ./book { Book }
 import ./calibration { Calibration }
-import ./hauls { Need, Source }
-import ./layout { Soil }
+import ./hauls { Haul, Need, Source }
+import ./layout { Area, Soil }
 import ./progress
-import ./soil { Factors, Volume }
+import ./soil { Factors, SoilType, Volume, nearest }
 
 // A site has both if its spare soil is forbidden in the fills that are short.
 pub type Outcome = balanced | surplus | shortfall | surplus_and_shortfall
@@ -37,32 +39,82 @@ pub data Forecast is Json {
 
 // `soils` is all of the site's materials.
 pub fn forecast(books: [Book], soils: [Soil], calibration: Calibration) -> Forecast {
+  require every later in 0..books.size {
+    every earlier in 0..later { books[earlier].area.id != books[later].area.id }
+  }
+
+  // A haul takes its source's own material to a fill that doesn't forbid it.
+  claim every haul in result.hauls {
+    any from in books {
+      any to in books {
+        gives(from.area, haul.from_area_id, haul.material_id)
+          and to.area.id == haul.to_area_id
+          and would_take(to.area, from.area)
+      }
+    }
+  }
+
+  claim every haul in result.hauls {
+    haul.loose_m3 == as_loose(haul.compacted_m3, calibration.exact_factors(haul.material_id))
+  }
+
+  // A disposal names its source's own material, and a purchase goes by its own fill's ban.
+  claim every disposal in result.to_dispose {
+    any book in books { gives(book.area, disposal.area_id, disposal.material_id) }
+  }
+
+  claim every purchase in result.to_buy {
+    any book in books { is_for(purchase, book.area, soils, calibration) }
+  }
+
+  // What a source has left is hauled or disposed of.
+  claim every book in books {
+    if book.area.soil() is some(soil) {
+      spare = to_move(book, calibration) - hauled_from(result.hauls, book.area.id)
+      spare >= 0
+        and disposed_from(result.to_dispose, book.area.id)
+          == as_loose(spare, calibration.exact_factors(soil.material_id))
+    }
+  }
+
+  // What a fill lacks is hauled or bought.
+  claim every book in books {
+    if book.area.purpose is :fill(_, _) {
+      hauled_to(result.hauls, book.area.id) + bought_for(result.to_buy, book.area.id)
+        == to_move(book, calibration)
+    }
+  }
+
+  // Nothing is bought for a fill while soil that it would take is disposed of.
+  claim every from in books {
+    every to in books {
+      not would_take(to.area, from.area)
+        or result.to_dispose.all(disposal => disposal.area_id != from.area.id)
+        or result.to_buy.all(purchase => purchase.area_id != to.area.id)
+    }
+  }
+
+  // No line of the forecast is for nothing, or less.
+  claim every haul in result.hauls { haul.compacted_m3 > 0 }
+  claim every disposal in result.to_dispose { disposal.loose_m3 > 0 }
+  claim every purchase in result.to_buy { purchase.compacted_m3 > 0 }
+
+  // The summary agrees with the lists.
+  claim result.surplus_loose_m3 == result.to_dispose.sum(disposal => disposal.loose_m3)
+  claim result.shortfall_compacted_m3 == result.to_buy.sum(purchase => purchase.compacted_m3)
+  claim (result.outcome is :surplus | :surplus_and_shortfall) == (result.surplus_loose_m3 > 0)
+  claim (result.outcome is :shortfall | :surplus_and_shortfall)
+    == (result.shortfall_compacted_m3 > 0)
+
   (sources, needs) = work_left(books, calibration)
   plan = hauls.plan(sources, needs)
-
-  var to_dispose = List<Disposal>(), to_buy = List<Purchase>()
-  for i, source in sources {
-    if plan.spare[i] == 0 { continue }
-    loose_m3 = in_trucks(plan.spare[i], source.factors)
-    to_dispose.push(Disposal {
-      area_id: source.area.id,
-      material_id: material_of(source),
-      loose_m3,
-    })
-  }
-
-  for j, need in needs {
-    if plan.lacking[j] == 0 { continue }
-    :fill(forbids, _) = need.area.purpose else panic("only a fill needs soil")
-    choices = choices_for(plan.lacking[j], forbids, soils, calibration)
-    to_buy.push(Purchase { area_id: need.area.id, compacted_m3: plan.lacking[j], choices })
-  }
-
+  to_dispose = disposals(sources, plan.spare)
+  to_buy = purchases(needs, plan.lacking, soils, calibration)
   Forecast {
     outcome: outcome(not to_dispose.is_empty(), not to_buy.is_empty()),
     surplus_loose_m3: to_dispose.sum(disposal => disposal.loose_m3),
     shortfall_compacted_m3: to_buy.sum(purchase => purchase.compacted_m3),
-    hauls: plan.hauls.map(haul => suggestion(sources[haul.source], needs[haul.need], haul.amount)),
+    hauls: suggestions(plan.hauls, sources, needs),
     to_dispose,
     to_buy,
   }
@@ -77,8 +129,42 @@ table outcome(has_spare: Bool, is_short: Bool) -> Outcome {
 
 // An area that's past its design, or a pile that's overdrawn, has nothing left to give or take.
 fn work_left(books: [Book], calibration: Calibration) -> (List<Source>, List<Need>) {
+  proved require are_distinct(books, book => book.area.id)
+
+  claim are_distinct(result.0, source => source.area.id)
+    and are_distinct(result.1, need => need.area.id)
+  claim every source in result.0 {
+    any book in books { is_source(source, book, calibration) }
+  }
+
+  claim every need in result.1 {
+    any book in books { is_need(need, book, calibration) }
+  }
+
+  claim every book in books {
+    left_in(book, calibration) <= 0
+      or (any source in result.0 { is_source(source, book, calibration) })
+      or (any need in result.1 { is_need(need, book, calibration) })
+  }
+
   var sources = List<Source>(), needs = List<Need>()
-  for book in books {
+  for at, book in books {
+    invariant are_distinct(sources, source => source.area.id)
+      and are_distinct(needs, need => need.area.id)
+    invariant every source in sources {
+      any done in books[..at] { is_source(source, done, calibration) }
+    }
+
+    invariant every need in needs {
+      any done in books[..at] { is_need(need, done, calibration) }
+    }
+
+    invariant every done in books[..at] {
+      left_in(done, calibration) <= 0
+        or (any source in sources { is_source(source, done, calibration) })
+        or (any need in needs { is_need(need, done, calibration) })
+    }
+
     area = book.area
     left = progress.remaining(area, progress.volume_now(book, calibration)) else continue
     if left <= 0 { continue }
@@ -99,9 +185,86 @@ fn work_left(books: [Book], calibration: Calibration) -> (List<Source>, List<Nee
   (sources, needs)
 }
 
+fn disposals(sources: [Source], spare: [Int]) -> List<Disposal> {
+  proved require spare.size == sources.size and every amount in spare { amount >= 0 }
+  proved require are_distinct(sources, source => source.area.id)
+
+  claim every disposal in result {
+    disposal.loose_m3 > 0 and any i in 0..sources.size {
+      spare[i] > 0 and gives(sources[i].area, disposal.area_id, disposal.material_id)
+    }
+  }
+
+  claim every i in 0..sources.size {
+    disposed_from(result, sources[i].area.id) == as_loose(spare[i], sources[i].factors)
+  }
+
+  var to_dispose = List<Disposal>()
+  for at, source in sources {
+    invariant every disposal in to_dispose {
+      disposal.loose_m3 > 0 and any i in 0..at {
+        spare[i] > 0 and gives(sources[i].area, disposal.area_id, disposal.material_id)
+      }
+    }
+
+    invariant every i in 0..sources.size {
+      disposed_from(to_dispose, sources[i].area.id)
+        == if i < at { as_loose(spare[i], sources[i].factors) } else { 0 }
+    }
+
+    if spare[at] == 0 { continue }
+    loose_m3 = in_trucks(spare[at], source.factors)
+    to_dispose.push(Disposal {
+      area_id: source.area.id,
+      material_id: material_of(source),
+      loose_m3,
+    })
+  }
+
+  to_dispose
+}
+
+fn purchases(
+  needs: [Need],
+  lacking: [Int],
+  soils: [Soil],
+  calibration: Calibration,
+) -> List<Purchase> {
+  proved require lacking.size == needs.size and every amount in lacking { amount >= 0 }
+  proved require are_distinct(needs, need => need.area.id)
+
+  claim every purchase in result {
+    purchase.compacted_m3 > 0 and any j in 0..needs.size {
+      lacking[j] > 0 and is_for(purchase, needs[j].area, soils, calibration)
+    }
+  }
+
+  claim every j in 0..needs.size { bought_for(result, needs[j].area.id) == lacking[j] }
+
+  var to_buy = List<Purchase>()
+  for at, need in needs {
+    invariant every purchase in to_buy {
+      purchase.compacted_m3 > 0 and any j in 0..at {
+        lacking[j] > 0 and is_for(purchase, needs[j].area, soils, calibration)
+      }
+    }
+
+    invariant every j in 0..needs.size {
+      bought_for(to_buy, needs[j].area.id) == if j < at { lacking[j] } else { 0 }
+    }
+
+    if lacking[at] == 0 { continue }
+    :fill(forbids, _) = need.area.purpose else panic("only a fill needs soil")
+    choices = choices_for(lacking[at], forbids, soils, calibration)
+    to_buy.push(Purchase { area_id: need.area.id, compacted_m3: lacking[at], choices })
+  }
+
+  to_buy
+}
+
 fn choices_for(
   compacted: Int,
-  forbids: [soil.SoilType],
+  forbids: [SoilType],
   soils: [Soil],
   calibration: Calibration,
 ) -> List<Choice> {
@@ -110,6 +273,7 @@ fn choices_for(
   }
 
   claim result.size == soils.count(soil => not forbids.has(soil.soil_type))
+  claim offers(result, compacted, forbids, soils, calibration)
 
   soils.filter(soil => not forbids.has(soil.soil_type)).map(soil => Choice {
     material_id: soil.material_id,
@@ -117,7 +281,29 @@ fn choices_for(
   })
 }
 
+fn suggestions(planned: [Haul], sources: [Source], needs: [Need]) -> List<SuggestedHaul> {
+  proved require every haul in planned { haul.source < sources.size and haul.need < needs.size }
+  proved require are_distinct(sources, source => source.area.id)
+    and are_distinct(needs, need => need.area.id)
+
+  claim result.size == planned.size and every k, haul in planned {
+    describes(result[k], sources[haul.source], needs[haul.need], haul.amount)
+  }
+
+  claim every i in 0..sources.size {
+    hauled_from(result, sources[i].area.id) == hauls.taken_from(planned, i)
+  }
+
+  claim every j in 0..needs.size {
+    hauled_to(result, needs[j].area.id) == hauls.brought_to(planned, j)
+  }
+
+  planned.map(haul => suggestion(sources[haul.source], needs[haul.need], haul.amount))
+}
+
 fn suggestion(source: Source, need: Need, compacted: Int) -> SuggestedHaul {
+  claim describes(result, source, need, compacted)
+
   SuggestedHaul {
     from_area_id: source.area.id,
     to_area_id: need.area.id,
@@ -134,7 +320,14 @@ fn material_of(source: Source) -> Int {
 }
 
 fn in_trucks(compacted: Int, factors: Factors) -> Int {
+  claim result == as_loose(compacted, factors)
+  claim if compacted > 0 { result > 0 }
+
   whole(factors.loose_from_compacted(Volume(compacted)))
 }
 
-fn whole(volume: Volume) -> Int { volume.to_int(:half_even) }
+fn whole(volume: Volume) -> Int {
+  claim result == nearest(volume.units, 100)
+
+  volume.to_int(:half_even)
+}

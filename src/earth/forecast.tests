@@ -71,7 +71,7 @@ type Index = Int where 0 <= it <= 2
 type Hour = Int where 0 <= it <= 4
 data Trip { from: Index, to: Index, loose: soil.LoadVolume, at: Hour }
 
-test "whatever was recorded, the fill that forbids clay is offered none, and each fill is finished" (
+test "whatever was recorded, the fill that forbids clay is offered none, and all the work gets done" (
   designs: [AreaVolume; 4],
   measured: [[AreaVolume; 2]; 5],
   trips: List<Trip>,
@@ -104,4 +104,38 @@ test "whatever was recorded, the fill that forbids clay is offered none, and eac
     bought = found.to_buy.sum(buy => if buy.area_id == id { buy.compacted_m3 } else { 0 })
     expect (Volume(hauled + bought) - lacks).abs() <= 0.5
   }
+
+  // Each line is rounded by itself, to a compacted cubic metre and then to a loose one.
+  for id, material_id in [1, 2, 1] {
+    now = F64(progress.volume_now(books[id], fitted))
+    Factors { swell, compaction } = fitted.factors(material_id)
+    has = max(if id == 2 { now } else { (F64(designs[id]) - now) * F64(swell) }, 0)
+    lines = found.hauls
+        .filter(haul => haul.from_area_id == id)
+        .map(haul => (haul.material_id, haul.loose_m3))
+      + found.to_dispose
+        .filter(spare => spare.area_id == id)
+        .map(spare => (spare.material_id, spare.loose_m3))
+    expect lines.all(line => line.0 == material_id)
+    expect (F64(lines.sum(line => line.1)) - has).abs()
+      <= 0.51 * (F64(swell) / F64(compaction) + F64(lines.size)) + 0.01
+  }
+}
+
+test "each purchase goes by its own fill's ban, and each disposal names its own area" {
+  found = forecast_after([
+    book_of(fill(7, [:clay, :sand], 10)),
+    book_of(cut(6, sand, 0)),
+    book_of(fill(5, [:clay], 0)),
+    book_of(fill(4, [:sand], 90)),
+    book_of(cut(3, sand, 150)),
+    book_of(fill(2, [:clay], 100)),
+  ])
+  expect found.hauls.map(haul => (haul.from_area_id, haul.to_area_id, haul.material_id))
+    == [(3, 2, 2)]
+  expect found.to_dispose == [Disposal { area_id: 3, material_id: 2, loose_m3: 60 }]
+  expect found.to_buy == [
+    Purchase { area_id: 7, compacted_m3: 10, choices: [] },
+    Purchase { area_id: 4, compacted_m3: 90, choices: [Choice { material_id: 1, loose_m3: 130 }] },
+  ]
 }

@@ -35,6 +35,8 @@ pub fn plan(sources: [Source], needs: [Need]) -> Plan {
       and not is_forbidden(sources[haul.source].area, needs[haul.need].area)
   }
 
+  claim every haul in result.hauls { haul.amount > 0 }
+
   // No soil is lost or invented.
   claim result.spare.size == sources.size and result.lacking.size == needs.size
   claim every i in 0..sources.size {
@@ -109,6 +111,8 @@ fn cost(source: Source, need: Need) -> u32 {
 // The nodes are the sources, the needs, and then a start and an end. The first edges are the
 // possible hauls.
 fn cheapest_hauls(sources: [Source], needs: [Need]) -> List<Haul> {
+  claim every haul in result { haul.amount > 0 }
+
   var possible = List<Haul>()
   for i, source in sources {
     for j, need in needs {

@@ -51,6 +51,22 @@ test "the largest amounts go the longest way" {
   expect moves(plan([bulky], [far])) == [(0, 0, 100_000_000)]
 }
 
+test "so do a full site's, though all of that hauling adds up to more than an Int" {
+  bulky = Factors { swell: 2, compaction: 0.6 }
+  sources = List.filled_by(250, i => Source {
+    area: Area { ..cut(i, clay), x: -10_000_000, y: -10_000_000 },
+    factors: bulky,
+    available: 100_000_000,
+  })
+
+  needs = List.filled_by(250, j => Need {
+    area: Area { ..fill(250 + j), x: 10_000_000, y: 10_000_000 },
+    wanted: 100_000_000,
+  })
+
+  expect plan(sources, needs).lacking.sum() == 0
+}
+
 test "the check refuses each kind of bad plan" {
   (sources, open, picky) = ([source(1, clay, 5)], [need(2, 5)], [need(2, 5, [:clay])])
   good = Plan { hauls: [Haul { source: 0, need: 0, amount: 5 }], spare: [0], lacking: [0] }
