@@ -129,3 +129,43 @@ test "the forecast suggests hauls, and what to dispose of and to buy" {
       == `[{"area_id":5,"compacted_m3":140,"choices":[{"material_id":2,"loose_m3":170}]}]`
   })
 }
+
+test "bought and dumped soil reaches the totals, the progress and the forecast" {
+  with_server(() => {
+    (site, at) = lay_out()
+    pit = site.add_area("Pit", `"kind":"supplier","material_id":2`)
+    tip = site.add_area("Tip", `"kind":"tip"`)
+    _ = site.haul(Trip { ticket: "T1", from: pit, to: at.core, loose: 56 })
+    _ = site.haul(Trip { ticket: "T2", from: at.clay_cut, to: tip, loose: 130 })
+    _ = site.haul(Trip { ticket: "T3", from: at.clay_cut, to: at.clay_pile, loose: 26 })
+    expect site.engineer.get("{site.path}/totals").body
+      == `{"loads":3,"hauled_m3":212.00,"excavated_m3":156.00,"bought_m3":56.00,`
+        + `"stockpiled_m3":26.00,"placed_m3":56.00,"disposed_m3":130.00}`
+
+    standing = site.engineer.get("{site.path}/progress")
+    expect List.filled_by(7, i => standing.json_at("items.{i}.remaining_m3"))
+      == ["1880.00", "500.00", "26.00", "900.00", "554.00", "null", "null"]
+
+    // The pile is nearer to the bank than the cut is, so it's the cut's clay that's spare.
+    forecast = site.engineer.get("{site.path}/forecast")
+    expect forecast.json_at("to_dispose") == `[{"area_id":1,"material_id":1,"loose_m3":1170}]`
+    expect forecast.json_at("to_buy")
+      == `[{"area_id":5,"compacted_m3":94,"choices":[{"material_id":2,"loose_m3":114}]}]`
+  })
+}
+
+test "the forecast follows a fill that's moved, and a material whose type is corrected" {
+  with_server(() => {
+    (site, at) = lay_out()
+    moved = `{"name":"Core","kind":"fill","x":700,"y":400,"design_m3":600,"forbids":["clay"]}`
+    expect site.engineer.put("{site.path}/areas/{at.core}", moved).status() == 200
+    expect site.engineer.get("{site.path}/forecast").json_at("hauls.1")
+      == `{"from_area_id":2,"to_area_id":5,"material_id":2,"loose_m3":560,"compacted_m3":460,"distance_m":500}`
+
+    corrected = `{"name":"sand","soil_type":"clay"}`
+    expect site.engineer.put("{site.path}/materials/2", corrected).status() == 200
+    forecast = site.engineer.get("{site.path}/forecast")
+    expect forecast.int_at("hauls.size") == 1 and forecast.int_at("hauls.0.to_area_id") == at.bank
+    expect forecast.json_at("to_buy") == `[{"area_id":5,"compacted_m3":600,"choices":[]}]`
+  })
+}
