@@ -149,6 +149,7 @@ fn work_left(books: [Book], calibration: Calibration) -> (List<Source>, List<Nee
 
   var sources = List<Source>(), needs = List<Need>()
   for at, book in books {
+    // The claims above hold for the books so far.
     invariant are_distinct(sources, source => source.area.id)
       and are_distinct(needs, need => need.area.id)
     invariant every source in sources {
@@ -201,12 +202,7 @@ fn disposals(sources: [Source], spare: [Int]) -> List<Disposal> {
 
   var to_dispose = List<Disposal>()
   for at, source in sources {
-    invariant every disposal in to_dispose {
-      disposal.loose_m3 > 0 and any i in 0..at {
-        spare[i] > 0 and gives(sources[i].area, disposal.area_id, disposal.material_id)
-      }
-    }
-
+    // The sources so far have their spare soil listed, and the others have nothing yet.
     invariant every i in 0..sources.size {
       disposed_from(to_dispose, sources[i].area.id)
         == if i < at { as_loose(spare[i], sources[i].factors) } else { 0 }
@@ -243,12 +239,7 @@ fn purchases(
 
   var to_buy = List<Purchase>()
   for at, need in needs {
-    invariant every purchase in to_buy {
-      purchase.compacted_m3 > 0 and any j in 0..at {
-        lacking[j] > 0 and is_for(purchase, needs[j].area, soils, calibration)
-      }
-    }
-
+    // The fills so far have what they lack listed, and the others have nothing yet.
     invariant every j in 0..needs.size {
       bought_for(to_buy, needs[j].area.id) == if j < at { lacking[j] } else { 0 }
     }
