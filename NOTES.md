@@ -8,6 +8,7 @@ The spec is a brief, so these were decided here. The owner may want them otherwi
 - **How is bought or dumped soil recorded?** The spec names only excavations, stockpiles and embankments, but the estimate would never fall as soil was bought or dumped. So there are also suppliers and tips.
 - **Which period has a load that moves at the very instant of a survey?** The one that the survey ends.
 - **Does soil settle in a stockpile?** It's taken not to: a pile is measured in the same loose volume as a truck.
+- **May a hauler learn how many loads others have entered?** They can estimate it from the gaps in their own loads' ids, which are consecutive across all sites. Hiding that would take random ids, which would change the API.
 
 ## Rules that must always hold
 1. No soil is recorded into, or suggested for, a fill that forbids its type, even by way of a stockpile.
@@ -17,6 +18,8 @@ The spec is a brief, so these were decided here. The owner may want them otherwi
 5. The plan neither loses nor invents soil: what a source has left is hauled or disposed of, and what a fill lacks is hauled or bought.
 6. I'm never told to buy soil for a fill while I dispose of soil that it would take.
 7. Only a site's members see it, and each does only their own job on it.
+8. A live load goes from an excavation, a stockpile or a supplier to a fill, a tip or another stockpile of its own material.
+9. A report shows its site as it was at one moment, whatever is entered or voided meanwhile.
 
 ## Other rules
 - An engineer can't change or remove their own membership, so a site always has one. The admin sees a site only as a member of it.
@@ -26,7 +29,7 @@ The spec is a brief, so these were decided here. The owner may want them otherwi
 - An area's kind and material never change, and it can't be deleted once it has a load or a survey, even a voided one.
 - A fill's `forbids`, or a material's type, can't be changed so that a live load would be forbidden.
 - A load may overdraw a stockpile or take an area past its design, since tickets come out of order. What remains then shows as negative, and the forecast takes it as nothing.
-- Swell is 0.9 to 2, and compaction 0.6 to 1.5. A period whose loads and surveys imply a factor outside those is left out of the fit, and has `used_in_fit: false`. Its survey still counts for progress.
+- Swell is 0.9 to 2, and compaction 0.6 to 1.5. A period whose loads and surveys imply a factor outside those is left out of the fit, and has `used_in_fit: false`. Its survey still counts for progress. One that's exactly at a limit is used, and the fitted factors are the best ones within the limits.
 - The engineer's estimate of a factor counts as much as 200 bank m³ of measurements.
 - The forecast assumes that every excavation is dug to its design and every stockpile is cleared. It's in whole cubic metres, each rounded by itself, and suggests hauls only to fills.
 - A load is at most 1,000 m³, and an area's design or survey at most 100,000,000 m³.

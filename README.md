@@ -77,11 +77,24 @@ A site can have 50 materials, 500 areas, 100,000 surveys and 1,000,000 loads, co
 
 ## What's proved, and what's tested
 **Proved,** of the arithmetic in src/earth/:
-- A load to a fill is allowed exactly when the fill doesn't forbid its type, and a stockpile takes only the material that it gives out. A purchase offers only materials that the fill allows.
+- A trip is allowed exactly when it goes from an excavation, a stockpile or a supplier to a tip, to a fill that doesn't forbid its type, or to another stockpile of the same material. The totals can count any such trip.
 - A load is added to exactly one survey period at its source, by when it left, and one at its destination, by when it arrived.
 - Every load adds to the hauling, and only one from an excavation adds to the excavation. A stop at a stockpile changes no other total. What was dug or bought equals what was stockpiled, placed or disposed of.
-- In the plan's compacted volumes, each source's hauls and surplus add up to what it has, and each fill's hauls and shortfall to what it needs.
+- Each conversion between bank, loose and compacted volume is right to the nearest 0.01 m³, and converting back gives what you started with, to within 0.02 m³.
+- An area's volume now is its latest survey plus the loads since, each converted by its own material's factors. What remains is its design less that, or all of a stockpile.
+- An excavation's period is fit to learn from exactly when it implies a swell of 0.9 to 2.
+- In the forecast, each haul and disposal names a real source and that source's own material. Each purchase names a real fill, and offers just the materials which that fill allows, each in the amount that would finish it.
+- What a source has left is hauled or disposed of, and what a fill lacks is hauled or bought. That's exact in whole compacted cubic metres, and each loose volume is converted from those and rounded. The outcome and the two totals agree with the lists.
 
-**Checked on every call:** a plan has no forbidden haul, overdraws no source, overfills no fill, and buys for no fill while disposing of soil that it would take. Before each commit, the database checks that no load is in a fill that forbids it, and that a hauler has no ticket twice.
+The proofs start from the areas, loads, surveys and fitted factors that they're given, and stop at the record that's sent as JSON. They say that an answer is right, and not that a report always gets one.
 
-**Only tested:** the fit (against simulated seasons with known factors), the conversions, what remains in each area, that the hauls are the cheapest (against every plan for small sites), turning a plan into a forecast, reading the rows that feed all of this, the routes, who may do what, and races between callers and between copies of the server.
+**Checked on every call:** a plan has no forbidden haul, overdraws no source, overfills no fill, and buys for no fill while disposing of soil that it would take. It's proved that a forecast made from such a plan has none of those faults either.
+
+**Checked by the database,** whichever route or program writes: each live load's trip is one that's allowed above, even after its areas or its material are revised, and a hauler has no ticket twice.
+
+**Only tested:**
+- The fit: against simulated seasons with known factors, and that no nearby factors within the limits have less error. Also which of a fill's periods it learns from.
+- That the hauls are the cheapest (against every plan for small sites), and their distances.
+- Reading the rows that feed all of this, and copying the results into the other reports. A report shows its site at one moment, even while loads and surveys are being entered and voided.
+- The routes, who may do what, and races between callers and between copies of the server.
+- That no reply tells a hauler what a rival carried or a surveyor measured, or a surveyor what was carried. Ids are consecutive across all sites, so their gaps do show how many entries others have made.
