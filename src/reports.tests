@@ -78,6 +78,25 @@ test "a period shows what its loads don't explain" {
   })
 }
 
+test "a mistyped survey that the next one puts right doesn't change the factors" {
+  with_server(() => {
+    (site, at) = lay_out()
+    for i, volume in [180, 436, 540] {  // The second should be 360.
+      day = "2027-02-0{i + 1}T12:00:00Z"
+      trip = Trip { from: at.clay_cut, to: at.bank, loose: 260, left_at: day, arrived_at: day }
+      expect site.haul(Trip { ..trip, ticket: "T{i}" }).status() == 201
+      expect site.survey(at.bank, day, Volume(volume)).status() == 201
+    }
+
+    expect site.engineer.get("{site.path}/factors").json_at("items.0.fitted.compaction") == "0.9000"
+    periods = site.engineer.get("{site.path}/areas/{at.bank}/periods")
+    expect List.filled_by(4, i => periods.json_at("items.{i}.unexplained_m3"))
+      == ["0.00", "76.00", "-76.00", "null"]
+    expect List.filled_by(4, i => periods.json_at("items.{i}.used_in_fit"))
+      == ["true", "true", "true", "false"]
+  })
+}
+
 fn loads_by_period(site: scene.TestSite, area_id: Int) -> List<Int> {
   reply = site.engineer.get("{site.path}/areas/{area_id}/periods")
   List.filled_by(reply.int_at("items.size"), i => reply.int_at("items.{i}.loads"))

@@ -61,6 +61,19 @@ test "the first surveys warn of a surplus that the estimates hid" {
   expect found.outcome == :surplus and found.surplus_loose_m3 == 6856
 }
 
+test "a balanced site stays balanced, though its daily surveys are by turns high and low" {
+  loads = List.filled_by(20, day => load(1, 2, 650, at: day))
+  var flights = List<(Int, AreaVolume)>()
+  for day in 0..20 {
+    error = if day == 19 { 0 } else if day % 2 == 0 { 80 } else { -80 }
+    flights.push((day, Volume(450 * (day + 1) + error)))
+  }
+
+  books = [book_of(cut(1, clay, 100_000)), book_of(fill(2, design: 90_000), flights)]
+  found = forecast_after(books, loads)
+  expect (found.outcome, found.surplus_loose_m3) == (:balanced, 0)
+}
+
 test "an overdug cut, an overdrawn pile and an overfilled fill leave nothing to do" {
   books = [book_of(cut(1, clay, 10)), book_of(pile(2, clay)), book_of(fill(3, design: 10))]
   found = forecast_after(books, [load(1, 3, 130, at: 1), load(2, 3, 130, at: 1)])
