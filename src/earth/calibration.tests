@@ -86,6 +86,91 @@ test "a season of noisy tickets and surveys gives the true factors of two mixed 
   }
 }
 
+// ## When surveys or tickets are wrong
+fn is_near(found: Factors, wanted: Factors, within: Factor) -> Bool {
+  (found.swell - wanted.swell).abs() <= within
+    and (found.compaction - wanted.compaction).abs() <= within
+}
+
+// A working day digs 500 m3 on average, and a survey may be out by 40% of that.
+test "rough surveys give the true factors, however often they're flown" {
+  var rng = random.new(each(0..10))
+  (days_apart, is_mixed) = (each(1, 2, 7), each(false, true))
+  truths = [Factors { swell: 1.42, compaction: 0.8 }, Factors { swell: 1.08, compaction: 0.99 }]
+  var so_far = [0.0, 0.0, 0.0], loads = List<Load>()
+  var surveys = List.filled(3, List<(Int, AreaVolume)>())
+  for day in 1..=280 {
+    which = if is_mixed { day / 20 % 2 } else { 0 }
+    if day % 7 != 0 {
+      bank = 300 + 400 * rng.float()
+      so_far[which] += bank
+      so_far[2] += bank * F64(truths[which].compaction)
+      loads.push(load(which + 1, 3, volume(bank * F64(truths[which].swell)), at: day))
+    }
+
+    if day % days_apart != 0 { continue }
+    for i, truth in so_far {
+      surveys[i].push((day, volume(max(truth + 400 * rng.float() - 200, 0))))
+    }
+  }
+
+  books = [
+    book_of(cut(1, clay), surveys[0]),
+    book_of(cut(2, sand), surveys[1]),
+    book_of(fill(3), surveys[2]),
+  ]
+  found = calibrated(books, loads)
+  expect is_near(found.factors(1), truths[0], 0.03)
+  expect not is_mixed or is_near(found.factors(2), truths[1], 0.03)
+}
+
+type DaysWork = Int where 300 <= it <= 600
+type Day = Int where 0 <= it <= 5
+
+// The exact surveys of an area that grows by `factor` for each bank cubic metre.
+fn flights(days: [DaysWork], factor: Volume) -> List<(Int, AreaVolume)> {
+  List.filled_by(days.size, day => (day, factor * days[..=day].sum(bank => Int(bank))))
+}
+
+// This clay swells by 1.25 and packs to 0.8, which isn't what was estimated.
+fn days_loads(days: [DaysWork]) -> List<Load> {
+  List.filled_by(days.size, day => load(1, 2, Volume.units(125 * days[day]), at: day))
+}
+
+test "one wrong survey between right ones changes no factor, however wrong it is" (
+  days: [DaysWork; 7],
+  wrong_day: Day,
+  is_of_fill: Bool,
+  error: i16,
+) {
+  var surveys = [flights(days, 1), flights(days, 0.8)]
+  loads = days_loads(days)
+  right = calibrated([book_of(cut(1, clay), surveys[0]), book_of(fill(2), surveys[1])], loads)
+
+  edit wrong = surveys[if is_of_fill { 1 } else { 0 }][wrong_day]
+  wrong.1 = max(wrong.1 + Volume.units(10 * Int(error)), 0)
+  found = calibrated([book_of(cut(1, clay), surveys[0]), book_of(fill(2), surveys[1])], loads)
+  expect is_near(found.factors(1), right.factors(1), 0.0001)
+}
+
+test "a day whose tickets are lost or doubled teaches nothing, since no later survey undoes that" (
+  days: [DaysWork; 6],
+  wrong_day: Day,
+) {
+  var loads = days_loads(days)
+  ticketed = loads.remove(wrong_day)
+  right_tickets = loads.sum(each_load => Volume(each_load.loose_m3))
+  match each(0, 1, 2) {
+    0 => {}
+    1 => loads.push(Load { ..ticketed, loose_m3: Volume(days[wrong_day] / 2) })
+    else => loads.extend([ticketed, ticketed])
+  }
+
+  books = [book_of(cut(1, clay), flights(days, 1)), book_of(fill(2), flights(days, 0.8))]
+  found = calibrated(books, loads).materials[1]
+  expect found.swell_evidence == right_tickets and found.compaction_evidence == right_tickets
+}
+
 // ## At the limits
 fn learns(area: Area, period: Period, surveyed_change: Volume, swells: [Swell] = []) -> Bool {
   var known = estimates()
