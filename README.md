@@ -71,7 +71,7 @@ The soil types are `topsoil`, `peat`, `clay`, `silt`, `sand`, `gravel`, `rock` a
 Lists other than reports take `limit`, and `after` from the last page's `next`. A write can be retried safely with an `idempotency-key` header. An error is `{"error": "…"}`, usually with a `code` such as `forbidden_soil` or `duplicate_ticket`.
 
 ## How it estimates
-Excavation surveys give each material's swell, and fill surveys then give its compaction, by least squares, so a fill can mix materials. An area's volume now is its latest survey plus the loads since, converted by the fitted factors. The suggested hauls place as much soil as the fills allow, with the least loose volume times straight-line distance. NOTES.md has the finer rules.
+Excavation surveys give each material's swell, and fill surveys then give its compaction, by least squares, so a fill can mix materials. A period that no soil could explain is left out, unless the periods around it make up for it. An area's volume now is its latest survey plus the loads since, converted by the fitted factors. The suggested hauls place as much soil as the fills allow, with the least loose volume times straight-line distance. NOTES.md has the finer rules.
 
 A site can have 50 materials, 500 areas, 100,000 surveys and 1,000,000 loads, counting voided ones. At that size a report took about 1.5 s, and the server under 200 MB (slow/full_site.sh).
 
@@ -82,7 +82,7 @@ A site can have 50 materials, 500 areas, 100,000 surveys and 1,000,000 loads, co
 - Every load adds to the hauling, and only one from an excavation adds to the excavation. A stop at a stockpile changes no other total. What was dug or bought equals what was stockpiled, placed or disposed of.
 - Each conversion between bank, loose and compacted volume is right to the nearest 0.01 m³, and converting back gives what you started with, to within 0.02 m³.
 - An area's volume now is its latest survey plus the loads since, each converted by its own material's factors. What remains is its design less that, or all of a stockpile.
-- An excavation's period is fit to learn from exactly when it implies a swell of 0.9 to 2.
+- An excavation's period, or several that are joined, is believed exactly when it implies a swell of 0.9 to 2.
 - In the forecast, each haul and disposal names a real source and that source's own material. Each purchase names a real fill, and offers just the materials which that fill allows, each in the amount that would finish it.
 - What a source has left is hauled or disposed of, and what a fill lacks is hauled or bought. That's exact in whole compacted cubic metres, and each loose volume is converted from those and rounded. The outcome and the two totals agree with the lists.
 
@@ -93,7 +93,7 @@ The proofs start from the areas, loads, surveys and fitted factors that they're 
 **Checked by the database,** whichever route or program writes: each live load's trip is one that's allowed above, even after its areas or its material are revised, and a hauler has no ticket twice.
 
 **Only tested:**
-- The fit: against simulated seasons with known factors, and that no nearby factors within the limits have less error. Also which of a fill's periods it learns from.
+- The fit: against simulated seasons with known factors, rough or mistyped surveys and lost tickets, and that no nearby factors within the limits have less error. Also which periods it joins, and which of a fill's it believes.
 - That the hauls are the cheapest (against every plan for small sites), and their distances.
 - Reading the rows that feed all of this, and copying the results into the other reports. A report shows its site at one moment, even while loads and surveys are being entered and voided.
 - The routes, who may do what, and races between callers and between copies of the server.

@@ -132,8 +132,7 @@ fn show_periods(member: Member, request: http.Request, id: Int) -> Items<PeriodV
       expected_change_m3: expected,
       surveyed_change_m3: surveyed,
       unexplained_m3: surveyed.map(change => change - expected),
-      used_in_fit: surveyed is some(change)
-        and site.calibration.learns_from(book.area, period, change),
+      used_in_fit: site.calibration.has_used(book, index),
     }
   })
 

@@ -11,6 +11,12 @@ pub fn Period.arrived_of(self, material_id: Int) -> Volume { @arrived.get(materi
 
 pub fn Period.total_arrived(self) -> Volume { @arrived.values().sum() }
 
+pub fn Period.add(edit self, other: Period) {
+  @load_count += other.load_count
+  @left += other.left
+  for id, loose in other.arrived { @arrived.get_or_insert(id, 0) += loose }
+}
+
 // Survey n ends period n. The first period has no start, and the last is still open.
 pub type Book {
   pub readonly area: Area,

@@ -3,13 +3,20 @@
 import ./book { Book, Period }
 import ./layout { Area }
 import ./least_squares { Mixture }
+import ./progress
+import ./stretches { Reading }
 import ./soil { Compaction, Factor, Factors, Swell, Volume }
 
 // A material's factors, and how much loose volume each one was learned from.
 pub data Fitted { factors: Factors, swell_evidence: Volume = 0, compaction_evidence: Volume = 0 }
 
-// By material id.
-pub data Calibration { materials: Map<Int, Fitted> }
+// `materials` is by id. `used` has the periods that they were learned from, each as its area's id
+// and the time of the survey that ends it.
+pub data Calibration { materials: Map<Int, Fitted>, used: Set<(Int, Moment)> = Set() }
+
+pub fn Calibration.has_used(self, book: Book, period: Int) -> Bool {
+  book.surveys.get(period) is some(end) and @used.has((book.area.id, end.flown_at))
+}
 
 pub fn Calibration.factors(self, material_id: Int) -> Factors { @materials[material_id].factors }
 
@@ -29,10 +36,10 @@ pub fn calibrate(books: [Book], estimates: Map<Int, Factors>) -> Calibration {
   calibration
 }
 
-// Whether a period's loads and surveys could both be right, with factors that some soil has. If
-// not, a ticket is missing or a number was mistyped, and the period is left out of the fit.
-pub fn Calibration.learns_from(self, area: Area, period: Period, surveyed_change: Volume) -> Bool {
-  // An excavation's period is used exactly when its swell is 0.9 to 2.
+// Whether a period's loads and surveys could both be right, with factors that some soil has.
+// Periods that have been joined are judged as one.
+fn Calibration.learns_from(self, area: Area, period: Period, surveyed_change: Volume) -> Bool {
+  // An excavation's period is believed exactly when its swell is 0.9 to 2.
   claim if area.purpose is :excavation(_, _) {
     result
       == (surveyed_change > 0 and surveyed_change * 9 <= period.left * 10 <= surveyed_change * 20)
@@ -70,12 +77,30 @@ fn finely_scaled(volume: Volume, times: Factor, over: Factor, rounding: Round) -
     else panic("a site's volumes are far too small to overflow")
 }
 
-// The closed periods of one book that the fit uses, each with its surveyed change.
-fn Calibration.lessons(self, book: Book) -> List<(Period, Volume)> {
+// The stretches of one book that the fit uses, each with its loads and its surveyed change. It
+// notes their periods in `used`.
+fn Calibration.choose_lessons(edit self, book: Book) -> List<(Period, Volume)> {
+  // The surveys before the first load are a baseline, which mustn't make up for a later error.
+  first = book.periods.find_where(period => period.load_count > 0) else return []
+  periods = book.periods[first..]
+  changes = List.filled_by(periods.size, i => book.surveyed_change(first + i)).filter_map(it => it)
+  readings = List.filled_by(changes.size, i => Reading {
+    expected: F64(progress.expected_change(book.area, periods[i], self)),
+    surveyed: F64(changes[i]),
+    is_believable: @learns_from(book.area, periods[i], changes[i]),
+  })
+
   var lessons = List<(Period, Volume)>()
-  for index, period in book.periods {
-    change = book.surveyed_change(index) else continue
-    if @learns_from(book.area, period, change) { lessons.push((period, change)) }
+  for stretch in stretches.group(readings) {
+    var loads = Period {}
+    for period in periods[stretch.start..stretch.end] { loads.add(period) }
+    change = changes[stretch.start..stretch.end].sum()
+    if not @learns_from(book.area, loads, change) { continue }
+
+    lessons.push((loads, change))
+    for i in stretch.start..stretch.end {
+      @used.add((book.area.id, book.surveys[first + i].flown_at))
+    }
   }
 
   lessons
@@ -89,7 +114,7 @@ fn Calibration.fit_swell(edit self, books: [Book]) {
   var mixtures = List<Mixture>()
   for book in books {
     :excavation(dug, _) = book.area.purpose else continue
-    for (period, bank) in @lessons(book) {
+    for (period, bank) in @choose_lessons(book) {
       mixtures.push(Mixture {
         parts: [(@position(dug.material_id), F64(bank))],
         outcome: F64(period.left),
@@ -108,7 +133,7 @@ fn Calibration.fit_compaction(edit self, books: [Book]) {
   var mixtures = List<Mixture>()
   for book in books {
     if book.area.purpose is not :fill(_, _) { continue }
-    for (period, compacted) in @lessons(book) {
+    for (period, compacted) in @choose_lessons(book) {
       parts =
         period.arrived.map((id, loose) => (@position(id), F64(loose) / F64(@factors(id).swell)))
       mixtures.push(Mixture { parts, outcome: F64(compacted) })

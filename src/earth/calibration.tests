@@ -171,6 +171,14 @@ test "a day whose tickets are lost or doubled teaches nothing, since no later su
   expect found.swell_evidence == right_tickets and found.compaction_evidence == right_tickets
 }
 
+test "a baseline makes up for nothing" {
+  days: [DaysWork; 3] = [500, 500, 500]
+  begun = book_of(fill(2), [(-1, 300), (0, 400), (1, 800), (2, 1200)])
+  found = calibrated([book_of(cut(1, clay)), begun], days_loads(days))
+  expect List.filled_by(5, period => found.has_used(begun, period))
+    == [false, false, true, true, false]
+}
+
 // ## At the limits
 fn learns(area: Area, period: Period, surveyed_change: Volume, swells: [Swell] = []) -> Bool {
   var known = estimates()

@@ -8,7 +8,7 @@ pub fn Mixture.size(self) -> F64 { @parts.sum(part => part.1) }
 // Each estimate counts as a measurement of this much of its material alone. So a few loads barely
 // move a factor and a few hundred decide it, and materials that are always mixed in the same
 // proportion keep their estimated difference.
-const weight_of_estimate: F64 = 200
+pub const weight_of_estimate: F64 = 200
 
 // Returns the factors in low..=high that have the least squared error. A mixture's error is divided
 // by its size, so an unmixed material's factor is simply all that came out over all that went in.

@@ -1,0 +1,83 @@
+// Groups an area's periods into stretches, which the fit uses or leaves out whole.
+//
+// A survey that's too high adds to the period that it ends, and takes as much from the next. The
+// fit has to have both of those or neither, or it keeps half of an error that would have canceled.
+// A lost ticket is different, since no other period makes up for it.
+import ./least_squares
+
+// What the loads of one period say that the area grew by, and what the surveys say.
+pub data Reading { expected: F64, surveyed: F64, is_believable: Bool }
+
+// The periods in `start..end`.
+pub data Stretch { start: Size, end: Size }
+
+// How many periods away an error may be made up for. Further off, that's likely to be chance.
+const reach = 4
+
+// Each period is in one stretch. One that isn't believable is joined to those that make up for it.
+pub fn group(readings: [Reading]) -> List<Stretch> {
+  // A pause in the work counts as one period, however often it was surveyed.
+  var joins_previous = List.filled_by(readings.size, at => {
+    at > 0 and readings[at - 1].expected == 0 and readings[at].expected == 0
+  })
+
+  parts = split(joins_previous)
+  ratio = usual_ratio(readings)
+  errors = parts.map(part => {
+    readings[part.start..part.end].sum(reading => reading.surveyed - ratio * reading.expected)
+  })
+
+  for at, part in parts {
+    if readings[part.start].is_believable { continue }
+    around = canceling(errors, at) else continue
+    for later in parts[around.start + 1..around.end] { joins_previous[later.start] = true }
+  }
+
+  split(joins_previous)
+}
+
+fn split(joins_previous: [Bool]) -> List<Stretch> {
+  var stretches = List<Stretch>(), start: Size = 0
+  for end in 1..=joins_previous.size {
+    if end < joins_previous.size and joins_previous[end] { continue }
+    stretches.push(Stretch { start, end })
+    start = end
+  }
+
+  stretches
+}
+
+// The shortest stretch around a period in which more than half of its error cancels.
+fn canceling(errors: [F64], at: Size) -> Stretch? {
+  for others in 1..=2 * reach {
+    for before in max(others - reach, 0)..=min(others, reach) {
+      (start, end) = (at - before, at + 1 + others - before)
+      if start >= 0
+          and end <= errors.size
+          and errors[start..end].sum().abs() < errors[at].abs() / 2 {
+        return Stretch { start, end }
+      }
+    }
+  }
+
+  none
+}
+
+// Surveyed over expected, since the loads were converted by factors that are only estimates. It's
+// the median by volume, which a few wrong periods don't move. The estimates have a vote too, which
+// settles it between two periods of one size.
+fn usual_ratio(readings: [Reading]) -> F64 {
+  var votes = readings
+    .filter(reading => reading.expected > 0)
+    .map(reading => (reading.surveyed / reading.expected, reading.expected))
+  votes.push((1.0, least_squares.weight_of_estimate))
+  votes.sort_by(vote => vote.0)
+
+  var to_middle = votes.sum(vote => vote.1) / 2
+  for (ratio, volume) in votes {
+    to_middle -= volume
+    if to_middle <= 0 { return ratio }
+  }
+
+  panic("the votes add up to more than half of their total")
+}
