@@ -9,12 +9,18 @@ The spec is a brief, so these were decided here. The owner may want them otherwi
 - **Which period has a load that moves at the very instant of a survey?** The one that the survey ends.
 - **Does soil settle in a stockpile?** It's taken not to: a pile is measured in the same loose volume as a truck.
 - **May a hauler learn how many loads others have entered?** They can estimate it from the gaps in their own loads' ids, which are consecutive across all sites. Hiding that would take random ids, which would change the API.
+- **Should an area's first survey always be a baseline?** It's one only if it comes before the first load. If a fill already held 2,000 m³ and is first surveyed after 4,500 more, its compaction is learned as 1.28 and not 0.9, with no warning. The alternative is to learn nothing until an area's second survey, which delays the first estimate.
+- **Should the forecast doubt an area's latest survey?** It doesn't. Typing 9,000 for 900 turns a balanced site into a surplus of 11,700 m³ until that's voided or the area is flown again, and only the area's periods show anything odd. The forecast could list such areas, and overdrawn stockpiles, whose missing tickets also show as surplus.
+- **How rough may a survey be?** Where the errors are comparable to the work between flights, they can't always be told from lost tickets. With daily errors of 200 m³ on 350 m³ of work, peat's compaction of 0.7 was learned as 0.73, and weekly flights gave 0.70. Having surveyors state their accuracy would settle it.
+- **Is a ticket unique to an account, or to a firm?** To an account, since there are no firms. So two drivers' accounts can both enter one ticket, and `42` and `0042` are two tickets. Making it unique to the site would refuse rivals whose ticket books overlap.
+- **Are staff trusted with every site?** In effect, yes. They can give themselves a token for any account, the admin's included, and one for the admin outlasts a change of `ADMIN_TOKEN`. No route lists or removes staff.
+- **Should one member's use be limited?** It isn't. A hauler or a surveyor can use up a site's limit for good, since voided entries count, and an engineer's reports can hold up other sites.
 
 ## Rules that must always hold
 1. No soil is recorded into, or suggested for, a fill that forbids its type, even by way of a stockpile.
 2. Soil that goes through a stockpile is excavated once and hauled twice.
 3. Each load is in exactly one survey period at its source and one at its destination, in whatever order loads and surveys are entered.
-4. A haul ticket is never counted twice.
+4. A haul ticket is never counted twice for one hauler's account.
 5. The plan neither loses nor invents soil: what a source has left is hauled or disposed of, and what a fill lacks is hauled or bought.
 6. I'm never told to buy soil for a fill while I dispose of soil that it would take.
 7. Only a site's members see it, and each does only their own job on it.
@@ -23,7 +29,7 @@ The spec is a brief, so these were decided here. The owner may want them otherwi
 
 ## Other rules
 - An engineer can't change or remove their own membership, so a site always has one. The admin sees a site only as a member of it.
-- A ticket is unique among one hauler account's live loads on a site, ignoring case. It has no spaces. A firm with two accounts could enter it twice.
+- A ticket is unique among one hauler account's live loads on a site, ignoring case. It has no spaces.
 - A load or a survey is dated between 1970 and five minutes from now. Either may be entered late, and every report then takes it into account.
 - An area has one live survey at an instant. Before its first survey it's taken to start from nothing, so survey an area that's already begun before recording its first load.
 - An area's kind and material never change, and it can't be deleted once it has a load or a survey, even a voided one.

@@ -40,7 +40,7 @@ call $engineer GET /sites/1/forecast | jq '.outcome, .surplus_loose_m3'  # "surp
 ```
 
 ## The API
-Send a bearer token. The admin adds accounts (`POST /accounts`), gives each a token that replaces its last (`POST /accounts/:id/token`), and opens sites (`POST /sites`). `GET /sites` lists your own. The rest is under `/sites/:site`, and is 404 to anyone who isn't a member.
+Send a bearer token. The admin adds accounts (`POST /accounts`), gives each a token that replaces its last (`POST /accounts/:id/token`), and opens sites (`POST /sites`). An account whose `role` is `staff`, and not `member`, can do all of that too. `GET /sites` lists your own. The rest is under `/sites/:site`, and is 404 to anyone who isn't a member.
 
 | Route | Who | What |
 |-|-|-|
@@ -73,13 +73,13 @@ Lists other than reports take `limit`, and `after` from the last page's `next`. 
 ## How it estimates
 Excavation surveys give each material's swell, and fill surveys then give its compaction, by least squares, so a fill can mix materials. A period that no soil could explain is left out, unless the periods around it make up for it. An area's volume now is its latest survey plus the loads since, converted by the fitted factors. The suggested hauls place as much soil as the fills allow, with the least loose volume times straight-line distance. NOTES.md has the finer rules.
 
-A site can have 50 materials, 500 areas, 100,000 surveys and 1,000,000 loads, counting voided ones. At that size a report took about 1.5 s, and the server under 200 MB (slow/full_site.sh).
+A site can have 50 materials, 500 areas, 100,000 surveys and 1,000,000 loads, counting voided ones. At that size one report took about 1.5 s, and the server under 200 MB (slow/full_site.sh). Twenty at once took 1.5 GB, and held up loads for 2 to 7 s. After restoring or upgrading the database, run `analyze`, or such a site's reports can time out until Postgres has its statistics again.
 
 ## What's proved, and what's tested
 **Proved,** of the arithmetic in src/earth/:
 - A trip is allowed exactly when it goes from an excavation, a stockpile or a supplier to a tip, to a fill that doesn't forbid its type, or to another stockpile of the same material. The totals can count any such trip.
 - A load is added to exactly one survey period at its source, by when it left, and one at its destination, by when it arrived.
-- Every load adds to the hauling, and only one from an excavation adds to the excavation. A stop at a stockpile changes no other total. What was dug or bought equals what was stockpiled, placed or disposed of.
+- Every load adds to the hauling, and only one from an excavation adds to the excavation. A stop at a stockpile changes no other total. What was dug or bought equals what was stockpiled, placed or disposed of. Which of those three a load goes under is only tested.
 - Each conversion between bank, loose and compacted volume is right to the nearest 0.01 m³, and converting back gives what you started with, to within 0.02 m³.
 - An area's volume now is its latest survey plus the loads since, each converted by its own material's factors. What remains is its design less that, or all of a stockpile.
 - An excavation's period, or several that are joined, is believed exactly when it implies a swell of 0.9 to 2.
@@ -94,7 +94,7 @@ The proofs start from the areas, loads, surveys and fitted factors that they're 
 
 **Only tested:**
 - The fit: against simulated seasons with known factors, rough or mistyped surveys and lost tickets, and that no nearby factors within the limits have less error. Also which periods it joins, and which of a fill's it believes.
-- That the hauls are the cheapest (against every plan for small sites), and their distances.
+- That the hauls place as much soil as any plan could, and are the cheapest that do (against every plan for small sites). Also their distances.
 - Reading the rows that feed all of this, and copying the results into the other reports. A report shows its site at one moment, even while loads and surveys are being entered and voided.
 - The routes, who may do what, and races between callers and between copies of the server.
 - That no reply tells a hauler what a rival carried or a surveyor measured, or a surveyor what was carried. Ids are consecutive across all sites, so their gaps do show how many entries others have made.
