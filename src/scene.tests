@@ -18,7 +18,7 @@ pub fn fake_keys() -> FakeKeys {
 
 pub fn with_server(scene: fn()) { test_db.run(server.main, database.Migrations.steps, scene) }
 
-fn with_token(name: Str, token: Str) -> TestClient {
+pub fn with_token(name: Str, token: Str) -> TestClient {
   as_user(name).with_header("authorization", "Bearer {token}")
 }
 
@@ -26,8 +26,8 @@ pub fn admin() -> TestClient { with_token("admin", admin_token) }
 
 pub data Person { id: Int, client: TestClient }
 
-pub fn add_account(name: Str) -> Person {
-  body = json.object().put("name", name).put("role", "member").finish()
+pub fn add_account(name: Str, role: Str = "member") -> Person {
+  body = json.object().put("name", name).put("role", role).finish()
   id = admin().post("/accounts", body).int_at("id")
   Person { id, client: with_token(name, admin().post("/accounts/{id}/token", "").text_at("token")) }
 }
