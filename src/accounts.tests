@@ -1,6 +1,6 @@
 import keys
 import server/db { Schema }
-import server/scenarios
+import server/scenarios { start }
 import server/test_db
 import ./database
 import ./main as server
@@ -31,5 +31,38 @@ test "a token that an older release gave for the admin is refused, and the other
     clients = [with_token("Sam", "for Sam"), with_token("leaver", "for the admin"), admin()]
     expect clients.map(who => who.post("/accounts", `{"name":"Al","role":"staff"}`).status())
       == [201, 401, 201]
+  })
+}
+
+type AccountId = Int where 1 <= it <= 4
+
+// Sam is account 2, and may take anyone's token before leaving.
+test "once ADMIN_TOKEN and the other accounts' tokens are replaced, no earlier one works" (
+  taken: [AccountId; 4],
+) {
+  with_server(() => {
+    var sam = scene.add_account("Sam", "staff").client
+    var earlier = [
+      admin(),
+      sam,
+      scene.add_account("Pat", "staff").client,
+      scene.add_account("Ann").client,
+    ].list()
+    for id in taken {
+      reply = sam.post("/accounts/{id}/token", "")
+      if reply.status() != 201 { continue }
+      holder = with_token("Sam as {id}", reply.text_at("token"))
+      earlier.push(holder)
+      if id == 2 { sam = holder }
+    }
+
+    new_token = "the admin's next token for tests"
+    Keys.put("ADMIN_TOKEN", new_token.bytes)
+    start([])
+    for id in 2..=4 {
+      expect with_token("admin", new_token).post("/accounts/{id}/token", "").status() == 201
+    }
+
+    for holder in earlier { expect holder.get("/sites").status() == 401 }
   })
 }
