@@ -15,10 +15,12 @@ None.
 9. A report shows its site as it was at one moment, whatever is entered or voided meanwhile.
 10. Every area and material that meets a warning's rule is listed in the forecast, once for each rule, and no other is.
 11. Warnings change no figure in any report.
+12. Only the present `ADMIN_TOKEN` signs in as the admin.
 
 ## Other rules
 - An engineer can't change or remove their own membership, so a site always has one. The admin sees a site only as a member of it.
-- Staff are trusted with every site, since they can give themselves a token for any of its members.
+- Staff are trusted with every site, since they can give themselves a token for any account but the admin's.
+- Staff who ask for a token for the admin get 409 `admin_token`, as the admin does. A member gets 403, as for any account.
 - No member's use is limited. A hauler or a surveyor can use up a site's limit for good, since voided entries count, and an engineer's reports can hold up other sites.
 - Ids are consecutive across all sites, so a hauler may estimate from the gaps how many loads others have entered.
 - A ticket is unique among one hauler account's live loads on a site, ignoring case. It has no spaces. There are no firms, so two drivers' accounts can both enter one ticket, and `42` and `0042` are two tickets.

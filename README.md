@@ -40,7 +40,7 @@ call $engineer GET /sites/1/forecast | jq '.outcome, .surplus_loose_m3'  # "surp
 ```
 
 ## The API
-Send a bearer token. The admin adds accounts (`POST /accounts`), gives each a token that replaces its last (`POST /accounts/:id/token`), and opens sites (`POST /sites`). An account whose `role` is `staff`, and not `member`, can do all of that too. `GET /sites` lists your own. The rest is under `/sites/:site`, and is 404 to anyone who isn't a member.
+Send a bearer token. The admin adds accounts (`POST /accounts`), gives each a token that replaces its last (`POST /accounts/:id/token`), and opens sites (`POST /sites`). An account whose `role` is `staff`, and not `member`, can do all of that too. The admin is account 1, and its only token is `ADMIN_TOKEN`, so asking for another gives 409 `admin_token`. `GET /sites` lists your own. The rest is under `/sites/:site`, and is 404 to anyone who isn't a member.
 
 | Route | Who | What |
 |-|-|-|

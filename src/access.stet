@@ -22,14 +22,14 @@ pub Role is Json
 pub Role is Row
 
 // The first migration adds this account, which is staff.
-const admin_id: Str = "1"
+pub const admin_id = 1
 
 data TokenOwner is Row { id: Int, role: Role }
 
 // The admin's token is a setting. Every other is stored, as its hash.
 pub fn sign_in(request: http.SignInRequest, admin_token: keys.Key) -> auth.SignIn<Text> {
   // Only the admin's token signs in as the admin, whatever is stored.
-  claim if result is :known(caller) and caller.caller_id == admin_id {
+  claim if result is :known(caller) and caller.caller_id == "{admin_id}" {
     auth.verify_key(given: request.bearer(), k: admin_token) returned some(_)
   }
 
@@ -38,11 +38,12 @@ pub fn sign_in(request: http.SignInRequest, admin_token: keys.Key) -> auth.SignI
   }
 
   if proof is not none {
-    return auth.by_proof_lookup(proof, _ => :found(copy admin_id, Int(Role.staff)))
+    return auth.by_proof_lookup(proof, _ => :found("{admin_id}", Int(Role.staff)))
   }
 
   auth.by_hash(request.bearer(), hash => {
     owner = Accounts.whole().find_by_token<TokenOwner>("token_hash", hash) else return :unknown
+    if owner.id == admin_id { return :unknown }  // An older release may have stored one.
     :found("{owner.id}", Int(owner.role))
   })
 }
