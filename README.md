@@ -40,7 +40,7 @@ call $engineer GET /sites/1/forecast | jq '.outcome, .surplus_loose_m3'  # "surp
 ```
 
 ## The API
-Send a bearer token. The admin adds accounts (`POST /accounts`), gives each a token that replaces its last (`POST /accounts/:id/token`), and opens sites (`POST /sites`). An account whose `role` is `staff`, and not `member`, can do all of that too. The admin is account 1, and its only token is `ADMIN_TOKEN`, so asking for another gives 409 `admin_token`. `GET /sites` lists your own. The rest is under `/sites/:site`, and is 404 to anyone who isn't a member.
+Send a bearer token. The admin adds accounts (`POST /accounts`), lists each one's `id`, `name` and `role` (`GET /accounts`), gives each a token that replaces its last (`POST /accounts/:id/token`), and opens sites (`POST /sites`). An account whose `role` is `staff`, and not `member`, can do all of that too. The admin is account 1, and its only token is `ADMIN_TOKEN`, so asking for another gives 409 `admin_token`. `GET /sites` lists your own. The rest is under `/sites/:site`, and is 404 to anyone who isn't a member.
 
 | Route | Who | What |
 |-|-|-|
@@ -67,6 +67,8 @@ Send a bearer token. The admin adds accounts (`POST /accounts`), gives each a to
 | `tip` | None | Not surveyed |
 
 The soil types are `topsoil`, `peat`, `clay`, `silt`, `sand`, `gravel`, `rock` and `contaminated`. An `outcome` is `balanced`, `surplus`, `shortfall`, or `surplus_and_shortfall` when the spare soil is forbidden where it's needed.
+
+To lock someone out, replace their account's token. If they were staff, they may also have added accounts or taken others' tokens, so go through `GET /accounts` and replace those too, starting with the staff. If they knew `ADMIN_TOKEN`, first restart every copy with a new one.
 
 Lists other than reports take `limit`, and `after` from the last page's `next`. A write can be retried safely with an `idempotency-key` header. An error is `{"error": "…"}`, usually with a `code` such as `forbidden_soil` or `duplicate_ticket`.
 

@@ -1,6 +1,6 @@
 import keys
 import server/db { Schema }
-import server/scenarios { start }
+import server/scenarios { anonymous, start }
 import server/test_db
 import ./database
 import ./main as server
@@ -8,6 +8,22 @@ import ./scene { admin, with_server, with_token }
 
 with scenarios
 with Keys, KeyChecks = scene.fake_keys()
+
+test "only staff list the accounts, a page at a time, with nothing of their tokens" {
+  with_server(() => {
+    (sam, ann) = (scene.add_account("Sam", "staff").client, scene.add_account("Ann").client)
+    for staff in [sam, admin()] {
+      first = staff.get("/accounts?limit=2")
+      expect first.json_at("items")
+        == `[{"id":1,"name":"admin","role":"staff"},{"id":2,"name":"Sam","role":"staff"}]`
+      expect staff.get("/accounts?limit=2&after={first.text_at("next")}").body
+        == `{"items":[{"id":3,"name":"Ann","role":"member"}]}`
+    }
+
+    expect ann.get("/accounts").status() == 403
+    expect anonymous().get("/accounts").status() == 401
+  })
+}
 
 test "nobody is given a token for the admin" {
   with_server(() => {

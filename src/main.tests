@@ -52,7 +52,7 @@ const hiring: Str = "PUT /sites/:site/members/:account_id"
 test "each route keeps sites apart, and members to their jobs" {
   set_time_limit(10m)
   exceptions: List<access_test.Exception> = [
-    :untested("/accounts/*"),  // Only staff can call these two.
+    :untested("/accounts/*"),  // Only staff can call these.
     :untested("POST /sites"),
     :shared_input(hiring, "account_id"),  // Anyone can be hired.
   ]
