@@ -90,6 +90,24 @@ pub fn lay_out(name: Str = "Bypass") -> (TestSite, Layout) {
   (site, layout)
 }
 
+// The areas of `balanced_site`, which has to be its scene's first site.
+pub const hill = 1
+pub const ramp = 2
+pub const pile = 3
+
+// The clay Till from the excavation Hill would just finish the fill Ramp. Pile is for Till.
+pub fn balanced_site() -> TestSite {
+  site = open_site()
+  _ = site.engineer.post("{site.path}/materials", `{"name":"Till","soil_type":"clay"}`)
+  ids = [
+    site.add_area("Hill", `"kind":"excavation","material_id":1,"design_m3":10000`),
+    site.add_area("Ramp", `"kind":"fill","forbids":["peat"],"design_m3":9000`),
+    site.add_area("Pile", `"kind":"stockpile","material_id":1`),
+  ]
+  expect ids == [hill, ramp, pile]
+  site
+}
+
 pub data Trip {
   ticket: Text = "T1",
   from: Int,
