@@ -1,5 +1,6 @@
+import json
 import keys
-import server/scenarios { Reply }
+import server/scenarios { Reply, TestClient, fill_in_path, served_routes }
 import server/test_db
 import ./scene { TestSite, Trip, admin, balanced_site, hill, pile, ramp, with_server }
 
@@ -78,5 +79,115 @@ test "a job or a site for an account that doesn't exist is refused in plain word
       == unknown
     expect refusal_of(() => admin().post("/sites", `{"name":"Dam","engineer_id":999999}`))
       == unknown
+  })
+}
+
+// ## Every route that writes
+
+// `codes` has each that a 409 from this route may have, short of a full site.
+data Write { route: Text, by: TestClient, bodies: List<Text> = [""], codes: List<Text> = [] }
+
+const names: [Str] = ["Hill", "Till", "New"]
+const ids: [Int] = [1, 2, 3, 4, 99]
+
+// Between them, the bodies repeat each name, ticket and time, and name rows that aren't there.
+fn writes(site: TestSite) -> List<Write> {
+  (engineer, hauler, surveyor) = (site.engineer, site.hauler, site.surveyor)
+  materials = names.flat_map(
+    name => ["clay", "peat"].list()
+      .map(soil => json.object().put("name", name).put("soil_type", soil).finish())
+  )
+  areas = names.flat_map(
+    name => [
+      fill_body(name, "peat"),
+      fill_body(name, "clay"),
+      `{"name":"NAME","kind":"stockpile","x":0,"y":0,"material_id":1}`.replace("NAME", name),
+      `{"name":"NAME","kind":"stockpile","x":0,"y":0,"material_id":99}`.replace("NAME", name),
+    ].list()
+  )
+  trips = ids.flat_map(from => ids.map(to => Trip { from, to }.body()))
+  [
+    Write { route: "POST /accounts", by: admin(), bodies: [`{"name":"admin","role":"staff"}`] },
+    Write { route: "POST /accounts/:id/token", by: admin(), codes: ["admin_token"] },
+    Write {
+      route: "POST /sites",
+      by: admin(),
+      bodies: ids.map(id => json.object().put("name", "Bypass").put("engineer_id", id).finish()),
+      codes: ["unknown_account"],
+    },
+    Write {
+      route: "PUT /sites/:site/members/:account_id",
+      by: engineer,
+      bodies: [`{"job":"hauler"}`],
+      codes: ["own_seat", "unknown_account"],
+    },
+    Write { route: "DELETE /sites/:site/members/:account_id", by: engineer, codes: ["own_seat"] },
+    Write {
+      route: "POST /sites/:site/materials",
+      by: engineer,
+      bodies: materials,
+      codes: ["name_taken"],
+    },
+    Write {
+      route: "PUT /sites/:site/materials/:id",
+      by: engineer,
+      bodies: materials,
+      codes: ["name_taken", "forbidden_soil"],
+    },
+    Write { route: "POST /sites/:site/areas", by: engineer, bodies: areas, codes: ["name_taken"] },
+    Write {
+      route: "PUT /sites/:site/areas/:id",
+      by: engineer,
+      bodies: areas,
+      codes: ["name_taken", "forbidden_soil", "fixed_field"],
+    },
+    Write { route: "DELETE /sites/:site/areas/:id", by: engineer, codes: ["area_in_use"] },
+    Write {
+      route: "POST /sites/:site/loads",
+      by: hauler,
+      bodies: trips,
+      codes: [
+        "same_area", "not_a_source", "not_a_destination", "forbidden_soil", "mixed_stockpile",
+        "duplicate_ticket",
+      ],
+    },
+    Write { route: "POST /sites/:site/loads/:id/void", by: hauler },
+    Write {
+      route: "POST /sites/:site/surveys",
+      by: surveyor,
+      bodies: ids.map(id => scene.survey_body(id, noon, 1)),
+      codes: ["duplicate_survey", "off_site"],
+    },
+    Write { route: "POST /sites/:site/surveys/:id/void", by: surveyor },
+  ]
+}
+
+test "each route's conflicts have just the codes that are listed for it" {
+  set_time_limit(5m)
+  with_server(() => {
+    site = balanced_site()
+    _ = site.add_area("Bog", "\"kind\":\"supplier\",\"material_id\":{site.add_material("peat")}")
+    _ = site.haul(Trip { from: hill, to: ramp })
+    _ = site.survey(pile, noon, 0)
+
+    // So a route that's added later has to be listed too.
+    all = writes(site)
+    served = served_routes().filter(((method, _)) => method != "GET")
+    expect Set.of(all.map(write => write.route))
+      == Set.of(served.map(((method, pattern)) => "{method} {pattern}"))
+
+    write = all[each(0..all.size)]
+    (method, pattern) = write.route.cut(' ')
+    in_site = (pattern else panic("a route has a path")).replace(":site", "1")
+    var codes = Set<Text>()
+    for path in fill_in_path(in_site, ids.map(id => "{id}")) {
+      for body in write.bodies {
+        reply = write.by.call(method, path, body)
+        expect reply.status() < 500
+        if reply.status() == 409 { codes.add(reply.text_at("code")) }
+      }
+    }
+
+    expect (write.route, codes) == (write.route, Set.of(write.codes))
   })
 }
