@@ -70,7 +70,14 @@ The soil types are `topsoil`, `peat`, `clay`, `silt`, `sand`, `gravel`, `rock` a
 
 To lock someone out, replace their account's token. If they were staff, they may also have added accounts or taken others' tokens, so go through `GET /accounts` and replace those too, starting with the staff. If they knew `ADMIN_TOKEN`, first restart every copy with a new one.
 
-Lists other than reports take `limit`, and `after` from the last page's `next`. A write can be retried safely with an `idempotency-key` header. An error is `{"error": "…"}`, usually with a `code` such as `forbidden_soil` or `duplicate_ticket`.
+Lists other than reports take `limit`, and `after` from the last page's `next`. A write can be retried safely with an `idempotency-key` header. An error is `{"error": "…"}`, and a 409 also has a `code`, such as `duplicate_ticket` or one of these:
+
+| `code` | What was refused |
+|-|-|
+| `name_taken` | Adding or renaming an area or a material, with a name that's in use |
+| `forbidden_soil` | A load that its fill forbids, or a change to a fill's `forbids` or a material's type that would forbid a live load |
+| `area_in_use` | Deleting an area that has a load or a survey, even a voided one |
+| `unknown_account` | Giving a job to an account that doesn't exist, or opening a site for one |
 
 ## How it estimates
 Excavation surveys give each material's swell, and fill surveys then give its compaction, by least squares, so a fill can mix materials. A period that no soil could explain is left out, unless the periods around it make up for it. An area's volume now is its latest survey plus the loads since, converted by the fitted factors. The suggested hauls place as much soil as the fills allow, with the least loose volume times straight-line distance. NOTES.md has the finer rules.

@@ -12,6 +12,7 @@ import ./access { Areas, Member }
 import ./earth/layout { Area, AreaVolume, Coordinate, Purpose, Soil }
 import ./earth/soil { SoilType }
 import ./inputs { Name, Paging }
+import ./refusals
 
 const max_areas = 500
 
@@ -85,7 +86,7 @@ fn add_area(member: Member, edit tx: Tx, new: Description) -> Created<AreaView> 
   }
 
   if tx.one<Int>("select id from {areas} where name = {new.name}") is not none {
-    fail error.conflict("Another area has that name.", code: "name_taken")
+    fail refusals.name_taken("area")
   }
 
   tx.insert(areas, new)

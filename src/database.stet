@@ -5,6 +5,9 @@ import server/idempotency_sql
 
 pub type Migrations {}
 
+// This is part of a migration that has run, so it can't be reworded.
+pub const forbidden_soil_message: Literal = "A fill would then hold a type of soil that it forbids."
+
 // At startup the server runs any of these that it hasn't run before. To change a table, add a step
 // at the end, and never edit one that has run. For a rule that spans rows, such as a total, add a
 // step from server/db_rules (`stet doc SQL-RULES.checked`).
@@ -107,7 +110,7 @@ pub Migrations is db.Schema {
           where source.id = load.from_area_id and material.id = source.material_id
             and fill.id = load.to_area_id and material.soil_type = any(fill.forbids))
         """,
-      message: "A fill would then hold a type of soil that it forbids.",
+      message: forbidden_soil_message,
     ),
     db.step(
       "create_survey",

@@ -10,6 +10,7 @@ import server/verbs { Verbs }
 import ./access { Materials, Member }
 import ./earth/soil { Compaction, Factors, SoilType, Swell }
 import ./inputs { Name, Paging }
+import ./refusals
 
 const max_materials = 50
 
@@ -49,7 +50,7 @@ fn add_material(member: Member, edit tx: Tx, new: NewMaterial) -> Created<Materi
       values ({new.name}, {new.soil_type}, {factors.swell}, {factors.compaction})
       on conflict (site_id, name) do nothing returning *
       """)
-      else fail error.conflict("Another material has that name.", code: "name_taken")
+      else fail refusals.name_taken("material")
   )
 }
 

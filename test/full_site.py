@@ -77,10 +77,11 @@ with running() as server:
 
     bank = {**fill, "name": "Bank", "x": 0, "y": 0}
     timed(engineer, "PUT", "/areas/500", bank)
-    timed(engineer, "PUT", "/areas/500", {**bank, "forbids": ["clay"]}, 409)
+    assert timed(engineer, "PUT", "/areas/500", {**bank, "forbids": ["clay"]}, 409)["code"] == "forbidden_soil"
+    assert timed(engineer, "PUT", "/areas/500", {**bank, "name": "A0"}, 409)["code"] == "name_taken"
     timed(engineer, "PUT", "/materials/1", {"name": "M0", "soil_type": "silt"})
-    timed(engineer, "PUT", "/materials/1", {"name": "M0", "soil_type": "peat"}, 409)
-    timed(engineer, "DELETE", "/areas/500", status=409)
+    assert timed(engineer, "PUT", "/materials/1", {"name": "M0", "soil_type": "peat"}, 409)["code"] == "forbidden_soil"
+    assert timed(engineer, "DELETE", "/areas/500", status=409)["code"] == "area_in_use"
     timed(hauler, "POST", "/loads/1/void", status=204)
 
     at = "2024-12-01T08:00:00Z"
