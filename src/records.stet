@@ -13,7 +13,7 @@ import ./earth/ledger { Ledger, Load }
 // Loads are read this many at a time, so a report's memory doesn't grow with them.
 const loads_per_read = 5000
 
-data StoredSurvey is Row { area_id: Int, flown_at: Moment, volume_m3: AreaVolume }
+data StoredSurvey is Row { id: Int, area_id: Int, flown_at: Moment, volume_m3: AreaVolume }
 data StoredLoad is Row { id: Int, load: Load }
 
 // `tx` has to be a snapshot, since this takes many reads.
@@ -21,10 +21,14 @@ pub fn read_ledger(edit tx: Tx, member: Member) -> Ledger {
   (surveys, loads) = access.all_records(member)
   var books = Map.of(areas.all(edit tx, member), area => (area.id, Book(area)))
   for stored in tx.all<StoredSurvey>("""
-    select area_id, flown_at, volume_m3 from {surveys} where voided_at is null
+    select id, area_id, flown_at, volume_m3 from {surveys} where voided_at is null
     order by area_id, flown_at
     """) {
-    books[stored.area_id].add_survey(Survey { flown_at: stored.flown_at, volume: stored.volume_m3 })
+    books[stored.area_id].add_survey(Survey {
+      id: stored.id,
+      flown_at: stored.flown_at,
+      volume: stored.volume_m3,
+    })
   }
 
   var ledger = Ledger(books.values()), last_id = 0

@@ -1,5 +1,6 @@
 // What the engineer reads. Each report is worked out from the site's records as they are now.
 import error
+import format { Flat }
 import json { Json }
 import server/db { Tx }
 import server/http
@@ -9,6 +10,7 @@ import ./earth/soil { Factors, Volume }
 import ./earth/progress { Measure }
 import ./earth/forecast { Forecast }
 import ./earth/layout { Soil }
+import ./earth/warnings { Warning }
 import ./records
 
 pub fn add_routes(edit router: http.Router<Text>) {
@@ -139,12 +141,17 @@ fn show_periods(member: Member, request: http.Request, id: Int) -> Items<PeriodV
   Items { items }
 }
 
-fn show_forecast(member: Member, request: http.Request) -> Forecast {
+data ForecastView is Json { forecast: Flat<Forecast>, warnings: List<Warning> }
+
+fn show_forecast(member: Member, request: http.Request) -> ForecastView {
   site = records.reconcile(member, request)
   soils = site.materials.map(material => Soil {
     material_id: material.id.value,
     soil_type: material.soil_type,
   })
 
-  request.compute(() => forecast.forecast(site.books, soils, site.calibration))
+  request.compute(() => ForecastView {
+    forecast: Flat(forecast.forecast(site.books, soils, site.calibration)),
+    warnings: warnings.find(site.books, site.calibration),
+  })
 }

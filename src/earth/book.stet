@@ -2,7 +2,7 @@
 import ./layout { Area, AreaVolume }
 import ./soil { LoadVolume, Volume }
 
-pub data Survey { flown_at: Moment, volume: AreaVolume }
+pub data Survey { id: Int, flown_at: Moment, volume: AreaVolume }
 
 // The loads of one period. Volumes are loose, and `arrived` is by material id.
 pub data Period { load_count: Int = 0, left: Volume = 0, arrived: Map<Int, Volume> = Map() }

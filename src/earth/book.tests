@@ -2,8 +2,8 @@ import ./samples { clay, hour, pile }
 
 fn surveyed_twice() -> Book {
   var book = Book(pile(1, clay))
-  book.add_survey(Survey { flown_at: hour(10), volume: 100 })
-  book.add_survey(Survey { flown_at: hour(20), volume: 70 })
+  book.add_survey(Survey { id: 1, flown_at: hour(10), volume: 100 })
+  book.add_survey(Survey { id: 2, flown_at: hour(20), volume: 70 })
   book
 }
 

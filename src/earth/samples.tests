@@ -37,10 +37,13 @@ pub fn tip(id: Int) -> Area { Area { id, x: 0, y: 0, purpose: :tip } }
 
 pub fn hour(n: Int) -> Moment { Moment.epoch() + 1h * n }
 
-// Each survey is an hour and a volume.
+// Each survey is an hour, which is also its id, and a volume.
 pub fn book_of(area: Area, surveys: [(Int, AreaVolume)] = []) -> Book {
   var book = Book(area)
-  for (at, volume) in surveys { book.add_survey(Survey { flown_at: hour(at), volume }) }
+  for (at, volume) in surveys {
+    book.add_survey(Survey { id: at, flown_at: hour(at), volume })
+  }
+
   book
 }
 

@@ -1,0 +1,115 @@
+// The forecast's warnings, through the routes.
+import keys
+import server/scenarios
+import ./earth/soil { Volume }
+import ./scene { TestSite, Trip, balanced_site, hill, pile, ramp, with_server }
+
+with scenarios
+with Keys, KeyChecks = scene.fake_keys()
+
+// Loads move on the morning of the first of these days.
+const first_day: Str = "2027-02-01T12:00:00Z"
+const next_day: Str = "2027-02-02T12:00:00Z"
+
+fn send_loads(site: TestSite, count: Int, from: Int, to: Int) {
+  for n in 0..count {
+    expect site.haul(Trip { ticket: "{from}-{to}-{n}", from, to, loose: 650 }).status() == 201
+  }
+}
+
+fn void_survey(site: TestSite, id: Int) {
+  expect site.surveyor.post("{site.path}/surveys/{id}/void", "").status() == 204
+}
+
+// The surplus, less any shortfall, and the warnings.
+fn outlook(site: TestSite) -> (Int, Text) {
+  forecast = site.engineer.get("{site.path}/forecast")
+  (
+    forecast.int_at("surplus_loose_m3") - forecast.int_at("shortfall_compacted_m3"),
+    forecast.json_at("warnings"),
+  )
+}
+
+fn warnings_of(site: TestSite) -> Text { outlook(site).1 }
+
+fn only_doubt(area_id: Int, survey_id: Int, unexplained: Volume) -> Text {
+  "[\{\"code\":\"doubtful_survey\",\"area_id\":{area_id},\"survey_id\":{survey_id},\"unexplained_m3\":{unexplained}}]"
+}
+
+test "a mistyped survey is doubted, and so is the next one, until it's voided" {
+  with_server(() => {
+    site = balanced_site()
+    send_loads(site, 2, hill, ramp)
+    _ = site.survey(hill, first_day, 1000)
+    mistyped = site.survey(ramp, first_day, 9000).int_at("id")
+    expect outlook(site) == (11_700, only_doubt(ramp, mistyped, 8100))
+
+    again = site.survey(ramp, next_day, 900).int_at("id")
+    expect outlook(site) == (0, only_doubt(ramp, again, -8100))
+
+    void_survey(site, mistyped)
+    expect outlook(site) == (0, "[]")
+  })
+}
+
+test "a survey is doubted only if it's out by more than a fifth of its loads" {
+  with_server(() => {
+    site = balanced_site()
+    send_loads(site, 2, hill, pile)
+    at_limit = site.survey(pile, first_day, 1560).int_at("id")
+    expect warnings_of(site) == "[]"
+
+    void_survey(site, at_limit)
+    past = site.survey(pile, first_day, 1560.01).int_at("id")
+    expect warnings_of(site) == only_doubt(pile, past, 260.01)
+  })
+}
+
+test "a survey is doubted only if it's out by more than 250 m3" {
+  with_server(() => {
+    site = balanced_site()
+    send_loads(site, 1, hill, pile)
+    for volume in [900, 400] {
+      at_limit = site.survey(pile, first_day, Volume(volume)).int_at("id")
+      expect warnings_of(site) == "[]"
+      void_survey(site, at_limit)
+    }
+
+    past = site.survey(pile, first_day, 399.99).int_at("id")
+    expect warnings_of(site) == only_doubt(pile, past, -250.01)
+  })
+}
+
+test "a baseline isn't doubted, but a later change with no loads is" {
+  with_server(() => {
+    site = balanced_site()
+    baseline = site.survey(ramp, first_day, 2000).int_at("id")
+    expect warnings_of(site) == "[]"
+
+    later = site.survey(ramp, next_day, 2300).int_at("id")
+    expect warnings_of(site) == only_doubt(ramp, later, 300)
+
+    void_survey(site, baseline)
+    expect warnings_of(site) == "[]"
+  })
+}
+
+test "the latest survey is the last that was flown, and not the last that was entered" {
+  with_server(() => {
+    site = balanced_site()
+    latest = site.survey(hill, next_day, 300).int_at("id")
+    _ = site.survey(hill, first_day, 0)
+    expect warnings_of(site) == only_doubt(hill, latest, 300)
+  })
+}
+
+test "an overdrawn pile is warned of until its missing load is entered" {
+  with_server(() => {
+    site = balanced_site()
+    send_loads(site, 1, pile, ramp)
+    expect outlook(site) == (650, `[{"code":"overdrawn_stockpile","area_id":3,"now_m3":-650.00}]`)
+
+    send_loads(site, 1, hill, pile)
+    expect outlook(site) == (0, "[]")
+  })
+}
