@@ -56,7 +56,7 @@ Send a bearer token. The admin adds accounts (`POST /accounts`), lists each one'
 | `GET /factors` | Engineer | Each material's estimated and fitted factors, and the loose volume that they were learned from |
 | `GET /progress` | Engineer | Each area's latest survey, its volume now, and what remains |
 | `GET /areas/:id/periods` | Engineer | The loads between each survey and the next, beside the change that was surveyed |
-| `GET /forecast` | Engineer | `outcome`, suggested `hauls`, `to_dispose` and `to_buy` |
+| `GET /forecast` | Engineer | `outcome`, suggested `hauls`, `to_dispose`, `to_buy` and `warnings` |
 
 | `kind` | Fields | A survey gives |
 |-|-|-|
@@ -78,6 +78,17 @@ Lists other than reports take `limit`, and `after` from the last page's `next`. 
 | `forbidden_soil` | A load that its fill forbids, or a change to a fill's `forbids` or a material's type that would forbid a live load |
 | `area_in_use` | Deleting an area that has a load or a survey, even a voided one |
 | `unknown_account` | Giving a job to an account that doesn't exist, or opening a site for one |
+
+## When the forecast is in doubt
+The records can't show which of them is wrong, so a warning changes no figure. Look into each of the forecast's `warnings` before you book a tip or buy soil.
+
+| `code` | Fields | When | What to do |
+|-|-|-|-|
+| `doubtful_survey` | `area_id`, `survey_id`, `unexplained_m3` | An area's latest survey differs from what its period's loads explain by more than 250 m³, and by more than a fifth. A first survey with no loads before it is exempt | Read the area's periods. The fault may be in this survey, the one before it, or the tickets between them. Have a wrong entry voided and entered again, and a missing ticket entered, or have the area flown again |
+| `overdrawn_stockpile` | `area_id`, `now_m3` | A pile's volume now is below zero. The soil that it never got shows as surplus, or hides a shortfall | Have the missing loads into the pile entered, void any out of it that are doubled, or have it surveyed |
+| `unusual_factor` | `material_id`, `factor` (`swell` or `compaction`), `estimate`, `fitted` | A fitted factor differs from its estimate by more than a fifth of the estimate | If an area was begun before its records, have a survey entered that was flown before its first load. Look for lost tickets in the periods. If the soil really behaves that way, correct the material's `estimate` |
+
+Smaller errors pass unwarned, so an empty list doesn't mean that the records are right. So does a wrong baseline, or an error in an earlier period, unless it moves a factor that far.
 
 ## How it estimates
 Excavation surveys give each material's swell, and fill surveys then give its compaction, by least squares, so a fill can mix materials. A period that no soil could explain is left out, unless the periods around it make up for it. An area's volume now is its latest survey plus the loads since, converted by the fitted factors. The suggested hauls place as much soil as the fills allow, with the least loose volume times straight-line distance. NOTES.md has the finer rules.

@@ -9,6 +9,7 @@ import ./areas
 import ./earth/book { Book, Survey }
 import ./earth/layout { AreaVolume }
 import ./earth/ledger { Ledger, Load }
+import ./earth/soil { Factors }
 
 // Loads are read this many at a time, so a report's memory doesn't grow with them.
 const loads_per_read = 5000
@@ -42,7 +43,13 @@ pub fn read_ledger(edit tx: Tx, member: Member) -> Ledger {
   }
 }
 
-pub data Reconciled { materials: List<Material>, books: List<Book>, calibration: Calibration }
+// `estimates` is by material id.
+pub data Reconciled {
+  materials: List<Material>,
+  estimates: Map<Int, Factors>,
+  books: List<Book>,
+  calibration: Calibration,
+}
 
 // The fit runs after the snapshot has ended, and shares its core with other requests.
 pub fn reconcile(member: Member, request: http.Request) -> Reconciled {
@@ -55,5 +62,5 @@ pub fn reconcile(member: Member, request: http.Request) -> Reconciled {
 
   estimates = Map.of(materials, material => (material.id.value, material.estimate))
   fitted = request.compute(() => calibration.calibrate(books, estimates))
-  Reconciled { materials, books, calibration: fitted }
+  Reconciled { materials, estimates, books, calibration: fitted }
 }

@@ -152,6 +152,6 @@ fn show_forecast(member: Member, request: http.Request) -> ForecastView {
 
   request.compute(() => ForecastView {
     forecast: Flat(forecast.forecast(site.books, soils, site.calibration)),
-    warnings: warnings.find(site.books, site.calibration),
+    warnings: warnings.find(site.books, site.estimates, site.calibration),
   })
 }

@@ -113,3 +113,51 @@ test "an overdrawn pile is warned of until its missing load is entered" {
     expect outlook(site) == (0, "[]")
   })
 }
+
+test "a fill that was begun before its records has an unusual factor, until it has a baseline" {
+  with_server(() => {
+    site = balanced_site()
+    send_loads(site, 10, hill, ramp)
+    _ = site.survey(ramp, first_day, 6500)
+    expect warnings_of(site)
+      == `[{"code":"unusual_factor","material_id":1,"factor":"compaction","estimate":0.9000,"fitted":1.2846}]`
+
+    _ = site.survey(ramp, "2027-01-01T12:00:00Z", 2000)
+    expect outlook(site) == (2889, "[]")
+  })
+}
+
+test "areas are listed by id, and then materials, with every warning that each has" {
+  with_server(() => {
+    site = balanced_site()
+    sand = site.add_material("sand")
+    dune =
+      site.add_area("Dune", "\"kind\":\"excavation\",\"material_id\":{sand},\"design_m3\":9000")
+    tip = site.add_area("Tip", `"kind":"tip"`)
+    send_loads(site, 10, dune, tip)
+    send_loads(site, 10, hill, ramp)
+    send_loads(site, 1, pile, tip)
+    _ = site.survey(dune, first_day, 3300)
+    _ = site.survey(pile, "2027-01-01T12:00:00Z", 0)
+    _ = site.survey(pile, "2027-01-02T12:00:00Z", 300)
+    _ = site.survey(ramp, first_day, 4500)
+    _ = site.survey(hill, first_day, 3300)
+    _ = site.survey(dune, next_day, 3000)
+
+    // A row that's been revised may be stored after the others.
+    _ = site.engineer.put("{site.path}/materials/1", `{"name":"Clay","soil_type":"clay"}`)
+    moved = `{"name":"Pile","kind":"stockpile","x":5,"y":0,"material_id":1}`
+    _ = site.engineer.put("{site.path}/areas/{pile}", moved)
+
+    // Each estimate counts as 200 m3, so the clay's swell is (6500 + 200 * 1.3) / (3300 + 200).
+    expected = [
+      `{"code":"doubtful_survey","area_id":3,"survey_id":3,"unexplained_m3":300.00}`,
+      `{"code":"overdrawn_stockpile","area_id":3,"now_m3":-350.00}`,
+      `{"code":"doubtful_survey","area_id":4,"survey_id":6,"unexplained_m3":-300.00}`,
+      `{"code":"unusual_factor","material_id":1,"factor":"swell","estimate":1.3000,"fitted":1.9314}`,
+      `{"code":"unusual_factor","material_id":1,"factor":"compaction","estimate":0.9000,"fitted":1.3126}`,
+      `{"code":"unusual_factor","material_id":2,"factor":"swell","estimate":1.1200,"fitted":1.9211}`,
+    ]
+    expect warnings_of(site) == "[{expected.join(",")}]"
+  })
+}

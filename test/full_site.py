@@ -67,10 +67,18 @@ with running() as server:
     assert [period["loads"] for period in periods] == [20] * DAYS + [0]
 
     forecast = timed(engineer, "GET", "/forecast")
-    assert forecast["outcome"] == "surplus"
+    assert (forecast["outcome"], forecast["warnings"]) == ("surplus", [])
     to_dig = sum(130_000 + 10 * n - 200 * DAYS for n in range(CUTS))
     spare = (to_dig - FILLS * (100_000 - 160 * DAYS) / compaction) * swell
     assert abs(forecast["surplus_loose_m3"] / spare - 1) < 0.01, (forecast["surplus_loose_m3"], spare)
+
+    # With its last survey 1,000 m3 too high, every area is doubted.
+    mistype = "update survey set volume_m3 = volume_m3 + 1000 where flown_at = (select max(flown_at) from survey)"
+    subprocess.run(psql, input=mistype, text=True, check=True)
+    warnings = timed(engineer, "GET", "/forecast")["warnings"]
+    assert [(each["code"], each["area_id"]) for each in warnings] == [
+        ("doubtful_survey", 1 + n) for n in range(CUTS + FILLS)
+    ]
 
     for path in ["/loads", "/loads?area_id=500", "/loads?ticket=t4999", "/surveys", "/areas"]:
         assert timed(engineer, "GET", path)["items"]

@@ -4,23 +4,50 @@ import json { Json }
 import ./book { Book }
 import ./calibration { Calibration }
 import ./progress
-import ./soil { Volume }
+import ./soil { Factor, Factors, Volume }
 
-pub type Warning = doubtful_survey(DoubtfulSurvey) | overdrawn_stockpile(OverdrawnStockpile)
+pub type Warning =
+  | doubtful_survey(DoubtfulSurvey)
+  | overdrawn_stockpile(OverdrawnStockpile)
+  | unusual_factor(UnusualFactor)
+
 pub Warning is Json { tag = :member("code") }
 
 pub data DoubtfulSurvey { area_id: Int, survey_id: Int, unexplained_m3: Volume }
 pub data OverdrawnStockpile { area_id: Int, now_m3: Volume }
+pub data UnusualFactor { material_id: Int, factor: FactorName, estimate: Factor, fitted: Factor }
+pub type FactorName = swell | compaction
 
 // A survey is never doubted for this much or less.
 const survey_allowance: Volume = 250
 
-// The warnings are in the order of `books`.
-pub fn find(books: [Book], calibration: Calibration) -> List<Warning> {
+// `estimates` is by material id. The warnings are in the order of `books`, and then of `estimates`.
+pub fn find(
+  books: [Book],
+  estimates: Map<Int, Factors>,
+  calibration: Calibration,
+) -> List<Warning> {
   var found = List<Warning>()
   for book in books {
     if doubtful_survey(book, calibration) is some(doubt) { found.push(:doubtful_survey(doubt)) }
     if overdraft(book, calibration) is some(pile) { found.push(:overdrawn_stockpile(pile)) }
+  }
+
+  for material_id, estimate in estimates {
+    fitted = calibration.factors(material_id)
+    for compared in [
+      UnusualFactor { material_id, factor: :swell, estimate: estimate.swell, fitted: fitted.swell },
+      UnusualFactor {
+        material_id,
+        factor: :compaction,
+        estimate: estimate.compaction,
+        fitted: fitted.compaction,
+      },
+    ] {
+      if (compared.fitted - compared.estimate).abs() * 5 > compared.estimate {
+        found.push(:unusual_factor(compared))
+      }
+    }
   }
 
   found
