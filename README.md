@@ -105,8 +105,11 @@ A site can have 50 materials, 500 areas, 100,000 surveys and 1,000,000 loads, co
 - An excavation's period, or several that are joined, is believed exactly when it implies a swell of 0.9 to 2.
 - In the forecast, each haul and disposal names a real source and that source's own material. Each purchase names a real fill, and offers just the materials which that fill allows, each in the amount that would finish it.
 - What a source has left is hauled or disposed of, and what a fill lacks is hauled or bought. That's exact in whole compacted cubic metres, and each loose volume is converted from those and rounded. The outcome and the two totals agree with the lists.
+- Every area and material that meets a warning's rule is listed once for it, with the right figures, and no other is.
 
-The proofs start from the areas, loads, surveys and fitted factors that they're given, and stop at the record that's sent as JSON. They say that an answer is right, and not that a report always gets one.
+The proofs start from the areas, loads, surveys and factors that they're given, and stop at the record that's sent as JSON. They say that an answer is right, and not that a report always gets one.
+
+**Proved,** of signing in: a caller is taken for the admin only if their token has matched `ADMIN_TOKEN`, whatever the database holds. That the right tokens do work is only tested.
 
 **Checked on every call:** a plan has no forbidden haul, overdraws no source, overfills no fill, and buys for no fill while disposing of soil that it would take. It's proved that a forecast made from such a plan has none of those faults either.
 
@@ -115,6 +118,7 @@ The proofs start from the areas, loads, surveys and fitted factors that they're 
 **Only tested:**
 - The fit: against simulated seasons with known factors, rough or mistyped surveys and lost tickets, and that no nearby factors within the limits have less error. Also which periods it joins, and which of a fill's it believes.
 - That the hauls place as much soil as any plan could, and are the cheapest that do (against every plan for small sites). Also their distances.
+- The order of the warnings.
 - Reading the rows that feed all of this, and copying the results into the other reports. A report shows its site at one moment, even while loads and surveys are being entered and voided.
-- The routes, who may do what, and races between callers and between copies of the server.
+- The routes, who may do what, the codes of their refusals, and races between callers and between copies of the server.
 - That no reply tells a hauler what a rival carried or a surveyor measured, or a surveyor what was carried. Ids are consecutive across all sites, so their gaps do show how many entries others have made.

@@ -1,5 +1,7 @@
 // What in a site's records should make the engineer doubt its forecast. The records can't show
 // which of them is wrong, so nothing here corrects one.
+part warning_terms
+
 import json { Json }
 import ./book { Book }
 import ./calibration { Calibration }
@@ -27,33 +29,95 @@ pub fn find(
   estimates: Map<Int, Factors>,
   calibration: Calibration,
 ) -> List<Warning> {
+  require every later in 0..books.size {
+    every earlier in 0..later { books[earlier].area.id < books[later].area.id }
+  }
+
+  // Each area and material is listed once for each rule that it meets.
+  claim every book in books {
+    doubts_of(result, book.area.id) == once_if(is_doubtful(book, calibration))
+      and overdrafts_of(result, book.area.id) == once_if(is_overdrawn(book, calibration))
+  }
+
+  claim every id, estimate in estimates {
+    every name: FactorName {
+      mentions_of(result, id, name)
+        == once_if(is_unusual(name, estimate, calibration.exact_factors(id)))
+    }
+  }
+
+  // Nothing else is, and each warning has the right figures.
+  claim every warning in result {
+    (any book in books { fits_area(warning, book, calibration) })
+      or fits_material(warning, estimates, calibration)
+  }
+
   var found = List<Warning>()
-  for book in books {
+  for at, book in books {
+    // The areas so far have their warnings, and the others have none yet.
+    invariant every i, each_book in books {
+      doubts_of(found, each_book.area.id) == once_if(i < at and is_doubtful(each_book, calibration))
+        and overdrafts_of(found, each_book.area.id)
+          == once_if(i < at and is_overdrawn(each_book, calibration))
+    }
+
+    invariant every warning in found { warning is not :unusual_factor(_) }
+
     if doubtful_survey(book, calibration) is some(doubt) { found.push(:doubtful_survey(doubt)) }
     if overdraft(book, calibration) is some(pile) { found.push(:overdrawn_stockpile(pile)) }
   }
 
+  found + unusual_factors(estimates, calibration)
+}
+
+fn unusual_factors(estimates: Map<Int, Factors>, calibration: Calibration) -> List<Warning> {
+  claim every warning in result { fits_material(warning, estimates, calibration) }
+  claim every id, estimate in estimates {
+    every name: FactorName {
+      mentions_of(result, id, name)
+        == once_if(is_unusual(name, estimate, calibration.exact_factors(id)))
+    }
+  }
+
+  var found = List<Warning>()
   for material_id, estimate in estimates {
-    fitted = calibration.factors(material_id)
-    for compared in [
-      UnusualFactor { material_id, factor: :swell, estimate: estimate.swell, fitted: fitted.swell },
-      UnusualFactor {
-        material_id,
-        factor: :compaction,
-        estimate: estimate.compaction,
-        fitted: fitted.compaction,
-      },
-    ] {
-      if (compared.fitted - compared.estimate).abs() * 5 > compared.estimate {
-        found.push(:unusual_factor(compared))
+    // The same for the materials so far.
+    invariant every id, each_estimate in estimates {
+      every name: FactorName {
+        mentions_of(found, id, name) == once_if(
+          not _rest.has(id) and is_unusual(name, each_estimate, calibration.exact_factors(id))
+        )
       }
     }
+
+    fitted = calibration.factors(material_id)
+    swell = UnusualFactor {
+      material_id,
+      factor: :swell,
+      estimate: estimate.swell,
+      fitted: fitted.swell,
+    }
+
+    compaction = UnusualFactor {
+      material_id,
+      factor: :compaction,
+      estimate: estimate.compaction,
+      fitted: fitted.compaction,
+    }
+
+    if swell.is_far_off() { found.push(:unusual_factor(swell)) }
+    if compaction.is_far_off() { found.push(:unusual_factor(compaction)) }
   }
 
   found
 }
 
+fn UnusualFactor.is_far_off(self) -> Bool { (@fitted - @estimate).abs() * 5 > @estimate }
+
 fn doubtful_survey(book: Book, calibration: Calibration) -> DoubtfulSurvey? {
+  claim (result is not none) == is_doubtful(book, calibration)
+  claim if result is some(doubt) { fits_area(:doubtful_survey(doubt), book, calibration) }
+
   if book.area.purpose is :supplier(_) | :tip { return none }
   latest = try book.surveys.last()
   index = book.surveys.size - 1
@@ -70,6 +134,9 @@ fn doubtful_survey(book: Book, calibration: Calibration) -> DoubtfulSurvey? {
 }
 
 fn overdraft(book: Book, calibration: Calibration) -> OverdrawnStockpile? {
+  claim (result is not none) == is_overdrawn(book, calibration)
+  claim if result is some(pile) { fits_area(:overdrawn_stockpile(pile), book, calibration) }
+
   if book.area.purpose is not :stockpile(_) { return none }
   now = progress.volume_now(book, calibration)
   if now < 0 { OverdrawnStockpile { area_id: book.area.id, now_m3: now } } else { none }
