@@ -84,11 +84,11 @@ The records can't show which of them is wrong, so a warning changes no figure. L
 
 | `code` | Fields | When | What to do |
 |-|-|-|-|
-| `doubtful_survey` | `area_id`, `survey_id`, `unexplained_m3` | An area's latest survey differs from what its period's loads explain by more than 250 m³, and by more than a fifth. A first survey with no loads before it is exempt | Read the area's periods. The fault may be in this survey, the one before it, or the tickets between them. Have a wrong entry voided and entered again, and a missing ticket entered, or have the area flown again |
+| `doubtful_survey` | `area_id`, `survey_id`, `unexplained_m3` | An area's latest survey differs from what its period's loads explain by more than 250 m³, and by more than a fifth of what they explain. A first survey with no loads before it is exempt | Read the area's periods. The fault may be in this survey, the one before it, or the tickets between them. Have a wrong entry voided and entered again, and a missing ticket entered, or have the area flown again |
 | `overdrawn_stockpile` | `area_id`, `now_m3` | A pile's volume now is below zero. The soil that it never got shows as surplus, or hides a shortfall | Have the missing loads into the pile entered, void any out of it that are doubled, or have it surveyed |
 | `unusual_factor` | `material_id`, `factor` (`swell` or `compaction`), `estimate`, `fitted` | A fitted factor differs from its estimate by more than a fifth of the estimate | If an area was begun before its records, have a survey entered that was flown before its first load. Look for lost tickets in the periods. If the soil really behaves that way, correct the material's `estimate` |
 
-Smaller errors pass unwarned, so an empty list doesn't mean that the records are right. So does a wrong baseline, or an error in an earlier period, unless it moves a factor that far.
+Smaller errors pass unwarned. So does a wrong baseline, or an error in an earlier period, unless it sets off one of these. An empty list doesn't mean that the records are right.
 
 ## How it estimates
 Excavation surveys give each material's swell, and fill surveys then give its compaction, by least squares, so a fill can mix materials. A period that no soil could explain is left out, unless the periods around it make up for it. An area's volume now is its latest survey plus the loads since, converted by the fitted factors. The suggested hauls place as much soil as the fills allow, with the least loose volume times straight-line distance. NOTES.md has the finer rules.
