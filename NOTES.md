@@ -4,7 +4,7 @@
 None.
 
 ## Rules that must always hold
-1. No soil is recorded into, or suggested for, a fill that forbids its type, even by way of a stockpile.
+1. No soil is recorded into, or suggested for, a fill or a tip that forbids its type, even by way of a stockpile.
 2. Soil that goes through a stockpile is excavated once and hauled twice.
 3. Each load is in exactly one survey period at its source and one at its destination, in whatever order loads and surveys are entered.
 4. A haul ticket is never counted twice for one hauler's account.
@@ -16,6 +16,9 @@ None.
 10. Every area and material that meets a warning's rule is listed in the forecast, once for each rule, and no other is.
 11. Warnings change no figure in any report.
 12. Only the present `ADMIN_TOKEN` signs in as the admin.
+13. In compacted volume, a fill's orders and `unsourced_m3` add up to what it must buy, and a supplier's orders never exceed what it has left.
+14. Only a site's engineers see its prices, stocks and rate.
+15. Prices change no warning, and no report but the forecast.
 
 ## Other rules
 - An engineer can't change or remove their own membership, so a site always has one. The admin sees a site only as a member of it.
@@ -32,13 +35,17 @@ None.
 - An area has one live survey at an instant. A load that moves at that instant is in the period that the survey ends.
 - An area is taken to start from nothing, and a survey is a baseline only if it was flown before the first load. So an area that's already begun needs one, or it teaches a wrong factor.
 - An area's kind and material never change, and it can't be deleted once it has a load or a survey, even a voided one.
-- A fill's `forbids`, or a material's type, can't be changed so that a live load would be forbidden.
+- A fill's or a tip's `forbids`, or a material's type, can't be changed so that a live load would be forbidden.
 - A load may overdraw a stockpile or take an area past its design, since tickets come out of order. What remains then shows as negative, and the forecast takes it as nothing.
 - Swell is 0.9 to 2, and compaction 0.6 to 1.5. A period whose loads and surveys imply a factor outside those is left out of the fit, unless others make up for it, and has `used_in_fit: false`. Its survey still counts for progress. One that's exactly at a limit is used, and the fitted factors are the best ones within the limits.
 - Others make up for a period if they cancel more than half of its error, as they do after a survey that was too high or too low. They can be up to four periods before and after it, and a pause with no loads counts as one. These periods are then used or left out as a whole. The surveys before an area's first load are only its baseline.
 - A survey has no stated accuracy. Errors that are comparable to the work between flights can't always be told from lost tickets, and may bias a factor.
 - The engineer's estimate of a factor counts as much as 200 bank m³ of measurements.
 - The forecast assumes that every excavation is dug to its design and every stockpile is cleared. It's in whole cubic metres, each rounded by itself, and suggests hauls only to fills.
+- A rate can be changed, but not taken away. A `PUT` of an area replaces all of it, so a tip's `forbids` or `fees`, or a supplier's `price` or `stock_m3`, is removed if it's left out.
+- A supplier's live loads count against its stock wherever they went, and even if they're from before the stock was entered.
+- Trips are compared by the whole metres that their lines show. A source's spare soil all goes to one tip, which is the one with the lowest id if several cost the same.
+- Each order's loose volume is rounded by itself, so a supplier's orders can add up to a little more loose volume than it has left, by about half a cubic metre each.
 - The forecast goes by each area's latest live survey, even one that it warns of.
 - It warns of that survey if its period's `unexplained_m3` is more than 250 m³ and more than a fifth of its `expected_change_m3`, ignoring both signs, whether or not the fit used the period. An area's first live survey isn't doubted if its period has no loads.
 - It warns of a stockpile whose volume now is below zero, and of a fitted factor that differs from its estimate by more than a fifth of the estimate. A value exactly at a threshold gives no warning.
