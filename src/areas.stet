@@ -57,8 +57,8 @@ fn Description.check_fields(self) {
     fail error.bad_request("design_m3 is needed for an excavation or a fill, and only those.")
   }
 
-  if (@forbids is not none) != (@kind is :fill) {
-    fail error.bad_request("forbids is needed for a fill, and only for a fill.")
+  if @kind is not :tip and (@forbids is not none) != (@kind is :fill) {
+    fail error.bad_request("forbids is needed for a fill, and is only for a fill or a tip.")
   }
 
   // The plan searches this list for every source, so it has to stay short.
@@ -135,7 +135,7 @@ fn StoredArea.purpose(self) -> Purpose? {
     :stockpile => :stockpile(try @soil())
     :fill => :fill(try @description.forbids, try @description.design_m3)
     :supplier => :supplier(try @soil())
-    :tip => :tip
+    :tip => :tip(@description.forbids else [])
   }
 }
 

@@ -42,6 +42,8 @@ test "an area has just the fields of its kind" {
       `"kind":"excavation","design_m3":1`,
       `"kind":"stockpile","material_id":1,"forbids":[]`,
       `"kind":"tip","material_id":1`,
+      `"kind":"tip","forbids":["clay","clay"]`,
+      `"kind":"supplier","material_id":1,"forbids":[]`,
     ] {
       body = "\{\"name\":\"A\",\"x\":0,\"y\":0,{fields}}"
       expect site.engineer.post("{site.path}/areas", body).status() == 400

@@ -146,5 +146,14 @@ pub Migrations is db.Schema {
               or (destination.kind = 'stockpile' and destination.material_id = source.material_id)))
         """,
     ),
+    // no_forbidden_soil goes by any destination's `forbids`, so it covers a tip's too. area_check2
+    // is Postgres's name for create_area's check of that column.
+    db.step(
+      "tips_forbid",
+      """
+        alter table area drop constraint area_check2,
+          add constraint forbids_fits_kind check (kind = 'tip' or (forbids is not null) = (kind = 'fill'))
+        """,
+    ),
   ]
 }

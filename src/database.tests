@@ -34,17 +34,18 @@ test "the route and the database take the same trips, and every report can read 
     second_pile = site.add_area("second clay pile", "{pile}1")
     clay_pit = site.add_area("clay pit", `"kind":"supplier","material_id":1`)
     tip = site.add_area("tip", `"kind":"tip"`)
+    sand_tip = site.add_area("sand tip", `"kind":"tip","forbids":["clay"]`)
     destinations = Map.of_pairs([
       (at.clay_cut, Set.of([at.clay_pile, second_pile, at.bank, tip])),
-      (at.sand_cut, Set.of([at.bank, at.core, tip])),
+      (at.sand_cut, Set.of([at.bank, at.core, tip, sand_tip])),
       (at.clay_pile, Set.of([second_pile, at.bank, tip])),
       (second_pile, Set.of([at.clay_pile, at.bank, tip])),
       (till_pile, Set.of([at.bank, tip])),
       (clay_pit, Set.of([at.clay_pile, second_pile, at.bank, tip])),
     ])
 
-    for from in 1..=tip {
-      for to in 1..=tip {
+    for from in 1..=sand_tip {
+      for to in 1..=sand_tip {
         is_allowed = destinations.get(from) is some(allowed) and allowed.has(to)
         status = site.haul(Trip { ticket: "route-{from}-{to}", from, to }).status()
         expect (from, to, status) == (from, to, if is_allowed { 201 } else { 409 })
@@ -53,7 +54,7 @@ test "the route and the database take the same trips, and every report can read 
       }
     }
 
-    expect site.engineer.get("{site.path}/totals").int_at("loads") == 2 * 19
+    expect site.engineer.get("{site.path}/totals").int_at("loads") == 2 * 20
     for report in ["factors", "progress", "forecast", "areas/{tip}/periods"] {
       expect site.engineer.get("{site.path}/{report}").status() == 200
     }

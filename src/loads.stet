@@ -63,7 +63,7 @@ table explanation(refusal: Refusal) -> Literal {
   :same_area         => "A load has to go from one area to another."
   :not_a_source      => "Soil doesn't leave a fill or a tip."
   :not_a_destination => "Soil doesn't go to an excavation or a supplier."
-  :forbidden_soil    => "That fill forbids this type of soil."
+  :forbidden_soil    => "That fill or tip forbids this type of soil."
   :mixed_stockpile   => "That stockpile holds another material."
 }
 

@@ -88,9 +88,11 @@ test "a fill gets none of a type that it forbids, even through a stockpile" {
   })
 }
 
+const bank_without_clay: Str =
+  `{"name":"Bank","kind":"fill","x":0,"y":0,"design_m3":900,"forbids":["clay"]}`
+
 fn forbid_clay(site: scene.TestSite, id: Int) -> Reply {
-  body = `{"name":"Bank","kind":"fill","x":0,"y":0,"design_m3":900,"forbids":["clay"]}`
-  site.engineer.put("{site.path}/areas/{id}", body)
+  site.engineer.put("{site.path}/areas/{id}", bank_without_clay)
 }
 
 test "no revision makes a recorded load forbidden, or removes its area" {
@@ -109,15 +111,44 @@ test "no revision makes a recorded load forbidden, or removes its area" {
   })
 }
 
+test "a tip gets none of a type that it forbids, and no revision makes its loads forbidden" {
+  with_server(() => {
+    (site, at) = lay_out()
+    tip = site.add_area("Tip", `"kind":"tip","forbids":["clay"]`)
+    expect site.hauler.get("{site.path}/areas").json_at("items.5.forbids") == `["clay"]`
+    for from in [at.clay_cut, at.clay_pile] {
+      expect site.haul(Trip { from, to: tip }).text_at("code") == "forbidden_soil"
+    }
+
+    expect site.haul(Trip { from: at.sand_cut, to: tip }).status() == 201
+    (path, body) = each(
+      ("{site.path}/areas/{tip}", `{"name":"Tip","kind":"tip","x":0,"y":0,"forbids":["sand"]}`),
+      ("{site.path}/materials/2", `{"name":"sand","soil_type":"clay"}`),
+    )
+    expect site.engineer.put(path, body).text_at("code") == "forbidden_soil"
+    expect site.hauler.post("{site.path}/loads/1/void", "").status() == 204
+    expect site.engineer.put(path, body).status() == 200
+  })
+}
+
 test "when a load races a ban on its soil, just one of them wins" {
   with_server(() => {
     (site, at) = lay_out()
+    (to, banned) = if each(false, true) {
+      (
+        site.add_area("Tip", `"kind":"tip"`),
+        `{"name":"Tip","kind":"tip","x":0,"y":0,"forbids":["clay"]}`,
+      )
+    } else {
+      (at.bank, bank_without_clay)
+    }
+
     ban = each(0, 1)
     statuses = tasks.map_index(2, i => {
       reply = if i == ban {
-        forbid_clay(site, at.bank)
+        site.engineer.put("{site.path}/areas/{to}", banned)
       } else {
-        site.haul(Trip { from: at.clay_cut, to: at.bank })
+        site.haul(Trip { from: at.clay_cut, to })
       }
 
       reply.status()

@@ -13,8 +13,10 @@ fn explained(failure: error.Error) -> error.Error? {
   match failure.cause {
     :duplicate("area_site_id_name_key") => name_taken("area")
     :duplicate("material_site_id_name_key") => name_taken("material")
-    :rejected if failure.public_message() == "{database.forbidden_soil_message}" =>
-      error.conflict("{database.forbidden_soil_message}", code: "forbidden_soil")
+    :rejected if failure.public_message() == "{database.forbidden_soil_message}" => error.conflict(
+      "A fill or a tip would then hold a type of soil that it forbids.",
+      code: "forbidden_soil",
+    )
     :foreign_key("member_account_id_fkey") =>
       error.conflict("There's no such account.", code: "unknown_account")
 

@@ -45,7 +45,7 @@ test "a revision that would forbid a live load is refused in plain words" {
       ("/sites/1/materials/1", `{"name":"Till","soil_type":"peat"}`),
     ] {
       expect refusal_of(() => site.engineer.put(path, body))
-        == ("forbidden_soil", "A fill would then hold a type of soil that it forbids.")
+        == ("forbidden_soil", "A fill or a tip would then hold a type of soil that it forbids.")
     }
   })
 }

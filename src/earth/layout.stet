@@ -13,8 +13,8 @@ pub type Purpose =
   | excavation(soil: Soil, design_bank: AreaVolume)
   | stockpile(soil: Soil)
   | fill(forbids: List<SoilType>, design_compacted: AreaVolume)
-  | supplier(soil: Soil)  // where bought soil comes from
-  | tip                   // where unwanted soil goes
+  | supplier(soil: Soil)          // where bought soil comes from
+  | tip(forbids: List<SoilType>)  // where unwanted soil goes
 
 pub data Area { id: Int, x: Coordinate, y: Coordinate, purpose: Purpose }
 
@@ -29,7 +29,7 @@ pub fn Area.soil(self) -> Soil? {
 
   match @purpose {
     :excavation(soil, _) | :stockpile(soil) | :supplier(soil) => soil
-    :fill(_, _) | :tip => none
+    :fill(_, _) | :tip(_) => none
   }
 }
 
@@ -37,17 +37,17 @@ pub type Refusal = same_area | not_a_source | not_a_destination | forbidden_soil
 
 // Why a truck can't take soil from one area to another, or none if it can.
 pub fn trip_refusal(from: Area, to: Area) -> Refusal? {
-  // A fill takes a source's soil exactly when it doesn't forbid that type.
-  claim if from.id != to.id and from.soil() is some(soil) and to.purpose is :fill(forbids, _) {
+  // A fill or a tip takes a source's soil exactly when it doesn't forbid that type.
+  claim if from.id != to.id
+      and from.soil() is some(soil)
+      and to.purpose is :fill(forbids, _) | :tip(forbids) {
     (result is none) == not forbids.has(soil.soil_type)
   }
 
-  // A stockpile takes just its own material, and a tip takes anything.
+  // A stockpile takes just its own material.
   claim if from.id != to.id and from.soil() is some(soil) and to.purpose is :stockpile(held) {
     (result is none) == (soil == held)
   }
-
-  claim if from.id != to.id and from.soil() is not none and to.purpose is :tip { result is none }
 
   // Nothing goes into an excavation or a supplier, even its own material.
   claim if to.purpose is :excavation(_, _) | :supplier(_) { result is not none }
@@ -61,7 +61,10 @@ pub fn trip_refusal(from: Area, to: Area) -> Refusal? {
   match to.purpose {
     :excavation(_, _) | :supplier(_) => :not_a_destination
     :stockpile(held) => if held == soil { none } else { :mixed_stockpile }
-    :fill(forbids, _) => if forbids.has(soil.soil_type) { :forbidden_soil } else { none }
-    :tip => none
+    :fill(forbids, _) | :tip(forbids) => if forbids.has(soil.soil_type) {
+      :forbidden_soil
+    } else {
+      none
+    }
   }
 }

@@ -2,8 +2,9 @@ import ./samples { clay, cut, fill, pile, sand, supplier, tip }
 
 test "soil goes from any source to a fill, a tip or a pile of its own material" {
   from = each(cut(1, clay), pile(1, clay), supplier(1, clay))
-  expect trip_refusal(from, each(fill(2, [:peat]), tip(2), pile(2, clay))) is none
-  expect trip_refusal(from, fill(2, [:peat, :clay])) == :forbidden_soil
+  expect trip_refusal(from, each(fill(2, [:peat]), tip(2), tip(2, [:peat]), pile(2, clay))) is none
+  expect trip_refusal(from, each(fill(2, [:peat, :clay]), tip(2, [:peat, :clay])))
+    == :forbidden_soil
   expect trip_refusal(from, pile(2, sand)) == :mixed_stockpile
 }
 

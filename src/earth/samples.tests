@@ -33,7 +33,9 @@ pub fn fill(
 
 pub fn supplier(id: Int, soil: Soil) -> Area { Area { id, x: 0, y: 0, purpose: :supplier(soil) } }
 
-pub fn tip(id: Int) -> Area { Area { id, x: 0, y: 0, purpose: :tip } }
+pub fn tip(id: Int, forbids: List<SoilType> = []) -> Area {
+  Area { id, x: 0, y: 0, purpose: :tip(forbids) }
+}
 
 pub fn hour(n: Int) -> Moment { Moment.epoch() + 1h * n }
 

@@ -28,13 +28,13 @@ pub fn Totals.after_trip(self, from: Area, to: Area, loose: LoadVolume) -> Total
     :excavation(_, _) => totals.excavated += loose
     :supplier(_) => totals.bought += loose
     :stockpile(_) => totals.stockpiled -= loose
-    :fill(_, _) | :tip => panic("a load from a fill or a tip is refused")
+    :fill(_, _) | :tip(_) => panic("a load from a fill or a tip is refused")
   }
 
   match to.purpose {
     :stockpile(_) => totals.stockpiled += loose
     :fill(_, _) => totals.placed += loose
-    :tip => totals.disposed += loose
+    :tip(_) => totals.disposed += loose
     :excavation(_, _) | :supplier(_) => panic("a load to an excavation or a supplier is refused")
   }
 
