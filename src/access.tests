@@ -56,3 +56,29 @@ test "a hauler can't tell what a surveyor has measured" {
     _ = site.haul(Trip { from: at.clay_cut, to: at.bank })
   })
 }
+
+test "a hauler and a surveyor can't tell what a tip or a supplier asks, or what it has in stock" {
+  set_time_limit(5m)
+  (priced, plain) = each(
+    (`"kind":"tip","fees":{"clay":8}`, `"kind":"tip"`),
+    (
+      `"kind":"supplier","material_id":1,"price":4,"stock_m3":1`,
+      `"kind":"supplier","material_id":1`,
+    ),
+  )
+  two_worlds.run(with_server, except: for_others, worlds => {
+    (site, at) = lay_out()
+    (path, start) = ("{site.path}/areas", `{"name":"Trader","x":0,"y":0,`)
+    id = worlds
+      .secretly_either(
+        owner: site.engineer,
+        outsiders: [site.hauler, site.surveyor],
+        () => site.engineer.post(path, "{start}{priced}}"),
+        () => site.engineer.post(path, "{start}{plain}}"),
+      )
+      .int_at("id")
+
+    _ = site.haul(Trip { ticket: "T1", from: at.clay_cut, to: id })
+    _ = site.haul(Trip { ticket: "T2", from: id, to: at.bank })
+  })
+}

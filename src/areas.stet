@@ -9,7 +9,8 @@ import server/row
 import server/row_ids { Id }
 import server/verbs { Verbs }
 import ./access { Areas, Member }
-import ./earth/layout { Area, AreaVolume, Coordinate, Purpose, Soil }
+import ./earth/layout { Area, AreaVolume, Coordinate, Offer, Purpose, Soil }
+import ./earth/prices { Fees, Price }
 import ./earth/soil { SoilType }
 import ./inputs { Name, Paging }
 import ./refusals
@@ -34,6 +35,16 @@ table Kind   | has_material: Bool | has_design: Bool {
 Kind is Json
 Kind is Row
 
+// By the type's name, since JSON only has an object for a Map whose keys are text.
+type NamedFees = Map<Text, Price>
+
+// Returns none if a name isn't a soil type's.
+fn by_type(named: NamedFees) -> Fees? {
+  var fees = Fees()
+  for name, fee in named { fees[try SoilType.from_name(name)] = fee }
+  fees
+}
+
 // An area as it's sent and stored. A fill has to say what it forbids, even if that's nothing, so
 // that a forgotten field doesn't let everything in.
 data Description is Json, Row {
@@ -44,6 +55,9 @@ data Description is Json, Row {
   material_id: Int? = none,
   design_m3: AreaVolume? = none,
   forbids: List<SoilType>? = none,
+  fees: json.AsText<NamedFees>? = none,
+  price: Price? = none,
+  stock_m3: AreaVolume? = none,
 }
 
 fn Description.check_fields(self) {
@@ -65,12 +79,34 @@ fn Description.check_fields(self) {
   if @forbids is some(types) and Set.of(types).size < types.size {
     fail error.bad_request("forbids names a type twice.")
   }
+
+  if @fees is some(fees) {
+    if @kind is not :tip { fail error.bad_request("fees is only for a tip.") }
+    if by_type(fees.value) is none {
+      fail error.bad_request("fees names an unknown type of soil.")
+    }
+
+    if @forbids is some(types) and types.any(soil_type => fees.value.has(soil_type.name)) {
+      fail error.bad_request("A tip can't have a fee for a type that it forbids.")
+    }
+  }
+
+  if (@price is not none or @stock_m3 is not none) and @kind is not :supplier {
+    fail error.bad_request("price and stock_m3 are only for a supplier.")
+  }
 }
 
 data AreaView is Json, Row { id: Id<Areas>, description: Flat<Description> }
 
+fn AreaView.without_prices(self) -> AreaView {
+  shown = Description { ..@description.value, fees: none, price: none, stock_m3: none }
+  AreaView { id: @id, description: Flat(shown) }
+}
+
 fn list_areas(member: Member, edit tx: Tx, paging: Paging) -> Page<AreaView> {
-  tx.page<AreaView>(access.areas(member), "id", paging.page())
+  page = tx.page<AreaView>(access.areas(member), "id", paging.page())
+  if access.sees_prices(member) { return page }
+  Page { ..page, items: page.items.map(area => area.without_prices()) }
 }
 
 fn add_area(member: Member, edit tx: Tx, new: Description) -> Created<AreaView> {
@@ -118,7 +154,8 @@ data StoredArea is Row { id: Int, description: Description, soil_type: SoilType?
 
 fn stored_areas(member: Member) -> sql.Rows<StoredArea> {
   """
-    select area.id, area.name, kind, x, y, material_id, design_m3, forbids, soil_type
+    select area.id, area.name, kind, x, y, material_id, design_m3, forbids, fees, price, stock_m3,
+      soil_type
     from {access.areas(member)} left join {access.materials(member)} on material.id = material_id
     """
 }
@@ -134,8 +171,9 @@ fn StoredArea.purpose(self) -> Purpose? {
     :excavation => :excavation(try @soil(), try @description.design_m3)
     :stockpile => :stockpile(try @soil())
     :fill => :fill(try @description.forbids, try @description.design_m3)
-    :supplier => :supplier(try @soil())
-    :tip => :tip(@description.forbids else [])
+    :supplier =>
+      :supplier(try @soil(), Offer { price: @description.price, stock: @description.stock_m3 })
+    :tip => :tip(@description.forbids else [], try by_type(@description.fees?.value else Map()))
   }
 }
 

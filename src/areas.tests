@@ -51,6 +51,71 @@ test "an area has just the fields of its kind" {
   })
 }
 
+test "prices are refused out of range, with a third decimal, or on the wrong kind of area" {
+  with_server(() => {
+    site = open_site()
+    _ = site.add_material("clay")
+    (tip, supplier) = (`"kind":"tip"`, `"kind":"supplier","material_id":1`)
+    ids = Map.of_pairs([
+      (tip, site.add_area("Tip", tip)),
+      (supplier, site.add_area("Pit", supplier)),
+    ])
+    for (kind, fields) in [
+      (tip, `"fees":{"clay":8.005}`),
+      (tip, `"fees":{"clay":-0.01}`),
+      (tip, `"fees":{"clay":10000.01}`),
+      (tip, `"fees":{"clay":null}`),
+      (tip, `"fees":{"clay":8,"clay":9}`),
+      (tip, `"fees":{"mud":8}`),
+      (tip, `"fees":[["clay",8]]`),
+      (tip, `"fees":{"sand":1,"clay":0},"forbids":["peat","clay"]`),
+      (tip, `"price":4`),
+      (tip, `"stock_m3":4`),
+      (supplier, `"fees":{}`),
+      (supplier, `"price":-1`),
+      (supplier, `"price":4.001`),
+      (supplier, `"price":10000.01`),
+      (supplier, `"stock_m3":-1`),
+      (supplier, `"stock_m3":100000000.01`),
+      (`"kind":"fill","design_m3":1,"forbids":[]`, `"fees":{"clay":8}`),
+      (`"kind":"stockpile","material_id":1`, `"stock_m3":4`),
+      (`"kind":"excavation","material_id":1,"design_m3":1`, `"price":4`),
+    ] {
+      body = "\{\"name\":\"A\",\"x\":0,\"y\":0,{kind},{fields}}"
+      expect (fields, site.engineer.post("{site.path}/areas", body).status()) == (fields, 400)
+      if ids.get(kind) is some(id) {
+        expect (fields, site.engineer.put("{site.path}/areas/{id}", body).status()) == (fields, 400)
+      }
+    }
+  })
+}
+
+test "only the engineer sees an area's prices, and those that a revision leaves out are removed" {
+  with_server(() => {
+    site = open_site()
+    _ = site.add_material("clay")
+    (plain, prices) = each(
+      (
+        `"kind":"tip","x":0,"y":0,"forbids":["peat"]`,
+        `"fees":{"clay":0.00,"contaminated":10000.00}`,
+      ),
+      (`"kind":"supplier","x":0,"y":0,"material_id":1`, `"price":10000.00,"stock_m3":100000000.00`),
+    )
+    path = "{site.path}/areas"
+    (with_prices, without) = ("\"name\":\"A\",{plain},{prices}}", "\"name\":\"A\",{plain}}")
+    expect site.engineer.post(path, "\{{with_prices}").body == "\{\"id\":1,{with_prices}"
+    expect site.engineer.get(path).json_at("items.0") == "\{\"id\":1,{with_prices}"
+    for other in [site.hauler, site.surveyor] {
+      expect other.get(path).json_at("items.0") == "\{\"id\":1,{without}"
+    }
+
+    for revision in [without, with_prices] {
+      expect site.engineer.put("{path}/1", "\{{revision}").status() == 200
+      expect site.engineer.get(path).json_at("items.0") == "\{\"id\":1,{revision}"
+    }
+  })
+}
+
 test "an area's material is one of its site's, and neither it nor the kind changes" {
   with_server(() => {
     (site, other) = (open_site(), open_site("Dam"))

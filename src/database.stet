@@ -155,5 +155,17 @@ pub Migrations is db.Schema {
           add constraint forbids_fits_kind check (kind = 'tip' or (forbids is not null) = (kind = 'fill'))
         """,
     ),
+    db.step(
+      "add_area_prices",
+      """
+        alter table area
+          add column fees jsonb,
+          add column price numeric(7, 2) check (price between 0 and 10000),
+          add column stock_m3 numeric(11, 2) check (stock_m3 between 0 and 100000000),
+          add constraint only_tips_have_fees check (fees is null or kind = 'tip'),
+          add constraint no_fee_for_forbidden_soil check (not fees ?| forbids),
+          add constraint only_suppliers_sell check ((price is null and stock_m3 is null) or kind = 'supplier')
+        """,
+    ),
   ]
 }

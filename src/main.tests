@@ -24,6 +24,12 @@ fn busy_site(name: Str) -> TestSite {
   _ = site.survey(at.clay_cut, "2027-02-01T12:00:00Z", 10)
   _ = site.survey(at.bank, "2027-02-01T12:00:00Z", 9)
 
+  _ = site.add_area("{name} tip", `"kind":"tip","forbids":["peat"],"fees":{"clay":8}`)
+  _ = site.add_area(
+    "{name} pit",
+    "\"kind\":\"supplier\",\"material_id\":{site.add_material("gravel")},\"price\":4,\"stock_m3\":100",
+  )
+
   revised = `{"name":"NAME bank","kind":"fill","x":0,"y":0,"design_m3":950,"forbids":["peat"]}`
   _ = site.engineer.put("{site.path}/areas/{at.bank}", revised.replace("NAME", name))
   site

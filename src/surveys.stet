@@ -44,7 +44,7 @@ fn add_survey(member: Member, edit tx: Tx, new: NewSurvey) -> Created<SurveyView
   own = access.own_surveys(member)
   inputs.check_past("flown_at", new.flown_at)
   area = areas.find(edit tx, member, new.area_id) else fail areas.unknown()
-  if area.purpose is :supplier(_) | :tip(_) {
+  if area.purpose is :supplier(_, _) | :tip(_, _) {
     fail error.conflict("Suppliers and tips aren't surveyed.", code: "off_site")
   }
 

@@ -62,7 +62,7 @@ fn Calibration.learns_from(self, area: Area, period: Period, surveyed_change: Vo
 
       surveyed_change > 0 and least <= fine(surveyed_change) <= most
     }
-    :stockpile(_) | :supplier(_) | :tip(_) => false
+    :stockpile(_) | :supplier(_, _) | :tip(_, _) => false
   }
 }
 

@@ -7,7 +7,7 @@ spec fn left_in(book: Book, calibration: Calibration) -> Int {
   match book.area.purpose {
     :excavation(_, design) | :fill(_, design) => design.units - now
     :stockpile(_) => now
-    :supplier(_) | :tip(_) => 0
+    :supplier(_, _) | :tip(_, _) => 0
   }
 }
 

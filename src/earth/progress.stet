@@ -12,7 +12,7 @@ pub fn measure(area: Area) -> Measure {
   match area.purpose {
     :excavation(_, _) => :bank
     :fill(_, _) => :compacted
-    :stockpile(_) | :supplier(_) | :tip(_) => :loose
+    :stockpile(_) | :supplier(_, _) | :tip(_, _) => :loose
   }
 }
 
@@ -26,8 +26,9 @@ pub spec fn exact_change(area: Area, period: Period, calibration: Calibration) -
       each_soil => calibration.exact_factors(each_soil.key)
         .exact_compacted_from_loose(each_soil.value.units)
     )
-    :stockpile(_) | :tip(_) => arrived.sum(each_soil => each_soil.value.units) - period.left.units
-    :supplier(_) => period.left.units
+    :stockpile(_) | :tip(_, _) =>
+      arrived.sum(each_soil => each_soil.value.units) - period.left.units
+    :supplier(_, _) => period.left.units
   }
 }
 
@@ -46,8 +47,8 @@ pub fn expected_change(area: Area, period: Period, calibration: Calibration) -> 
     :excavation(soil, _) => calibration.factors(soil.material_id).bank_from_loose(period.left)
     :fill(_, _) =>
       period.arrived.map((id, loose) => calibration.factors(id).compacted_from_loose(loose)).sum()
-    :stockpile(_) | :tip(_) => period.total_arrived() - period.left
-    :supplier(_) => period.left
+    :stockpile(_) | :tip(_, _) => period.total_arrived() - period.left
+    :supplier(_, _) => period.left
   }
 }
 
@@ -68,11 +69,11 @@ pub fn remaining(area: Area, now: Volume) -> Volume? {
   }
 
   claim if area.purpose is :stockpile(_) { result == now }
-  claim (result is none) == (area.purpose is :supplier(_) | :tip(_))
+  claim (result is none) == (area.purpose is :supplier(_, _) | :tip(_, _))
 
   match area.purpose {
     :excavation(_, design) | :fill(_, design) => design - now
     :stockpile(_) => now
-    :supplier(_) | :tip(_) => none
+    :supplier(_, _) | :tip(_, _) => none
   }
 }

@@ -1,7 +1,7 @@
 // Soils and areas for the tests in this folder.
 import ./book { Book, Survey }
 import ./ledger { Load }
-import ./layout { Area, AreaVolume, Coordinate, Soil }
+import ./layout { Area, AreaVolume, Coordinate, Offer, Soil }
 import ./soil { Factors, LoadVolume, SoilType }
 
 pub const clay = Soil { material_id: 1, soil_type: :clay }
@@ -31,10 +31,12 @@ pub fn fill(
   Area { id, x, y: 0, purpose: :fill(forbids, design) }
 }
 
-pub fn supplier(id: Int, soil: Soil) -> Area { Area { id, x: 0, y: 0, purpose: :supplier(soil) } }
+pub fn supplier(id: Int, soil: Soil) -> Area {
+  Area { id, x: 0, y: 0, purpose: :supplier(soil, Offer {}) }
+}
 
 pub fn tip(id: Int, forbids: List<SoilType> = []) -> Area {
-  Area { id, x: 0, y: 0, purpose: :tip(forbids) }
+  Area { id, x: 0, y: 0, purpose: :tip(forbids, Map()) }
 }
 
 pub fn hour(n: Int) -> Moment { Moment.epoch() + 1h * n }

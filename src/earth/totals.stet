@@ -26,16 +26,16 @@ pub fn Totals.after_trip(self, from: Area, to: Area, loose: LoadVolume) -> Total
   totals.hauled += loose
   match from.purpose {
     :excavation(_, _) => totals.excavated += loose
-    :supplier(_) => totals.bought += loose
+    :supplier(_, _) => totals.bought += loose
     :stockpile(_) => totals.stockpiled -= loose
-    :fill(_, _) | :tip(_) => panic("a load from a fill or a tip is refused")
+    :fill(_, _) | :tip(_, _) => panic("a load from a fill or a tip is refused")
   }
 
   match to.purpose {
     :stockpile(_) => totals.stockpiled += loose
     :fill(_, _) => totals.placed += loose
-    :tip(_) => totals.disposed += loose
-    :excavation(_, _) | :supplier(_) => panic("a load to an excavation or a supplier is refused")
+    :tip(_, _) => totals.disposed += loose
+    :excavation(_, _) | :supplier(_, _) => panic("a load to an excavation or a supplier is refused")
   }
 
   totals

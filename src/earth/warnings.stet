@@ -118,7 +118,7 @@ fn doubtful_survey(book: Book, calibration: Calibration) -> DoubtfulSurvey? {
   claim (result is not none) == is_doubtful(book, calibration)
   claim if result is some(doubt) { fits_area(:doubtful_survey(doubt), book, calibration) }
 
-  if book.area.purpose is :supplier(_) | :tip(_) { return none }
+  if book.area.purpose is :supplier(_, _) | :tip(_, _) { return none }
   latest = try book.surveys.last()
   index = book.surveys.size - 1
   period = book.periods[index]

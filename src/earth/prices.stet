@@ -1,0 +1,7 @@
+// What tips and suppliers ask for soil.
+import ./soil { SoilType }
+
+// A tip's fee or a supplier's price, for one loose cubic metre.
+pub type Price = Decimal(2) where 0 <= it <= 10_000
+
+pub type Fees = Map<SoilType, Price>
