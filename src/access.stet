@@ -13,6 +13,7 @@ import server/row
 import server/row_ids
 import server/tables
 import server/verbs
+import ./earth/prices { Rate }
 
 // ## Callers
 
@@ -113,6 +114,16 @@ pub fn add_site(edit tx: Tx, _: Staff<Text>, name: Str, engineer_id: Int) -> Int
 
 pub fn sites_of(caller: SignedIn<Text>) -> sql.Rows<Sites> {
   Sites.readable_in(Members.tenants_of(caller.owner()))
+}
+
+pub fn haul_rate(member: Member) -> sql.Statement<Rate?> {
+  member.must_be(:engineer)
+  "select haul_rate from {Sites.readable(member.site)}"
+}
+
+pub fn set_haul_rate(member: Member, rate: Rate) -> sql.Statement {
+  member.must_be(:engineer)
+  "update {Sites.writable(member.site)} set haul_rate = {rate}"
 }
 
 pub type Members {}

@@ -21,6 +21,7 @@ const for_others: [Str] = [
   "POST /sites/:site/areas",
   "PUT /sites/:site/areas/:id",
   "DELETE /sites/:site/areas/:id",
+  "PUT /sites/:site/haul-rate",
 ]
 
 test "a rival and a surveyor can't tell what a hauler has carried" {
@@ -57,7 +58,7 @@ test "a hauler can't tell what a surveyor has measured" {
   })
 }
 
-test "a hauler and a surveyor can't tell what a tip or a supplier asks, or what it has in stock" {
+test "a hauler and a surveyor can't tell a site's prices, stocks or rate" {
   set_time_limit(5m)
   (priced, plain) = each(
     (`"kind":"tip","fees":{"clay":8}`, `"kind":"tip"`),
@@ -73,7 +74,10 @@ test "a hauler and a surveyor can't tell what a tip or a supplier asks, or what 
       .secretly_either(
         owner: site.engineer,
         outsiders: [site.hauler, site.surveyor],
-        () => site.engineer.post(path, "{start}{priced}}"),
+        () => {
+          expect site.engineer.put("{site.path}/haul-rate", `{"per_m3_km":0.5}`).status() == 200
+          site.engineer.post(path, "{start}{priced}}")
+        },
         () => site.engineer.post(path, "{start}{plain}}"),
       )
       .int_at("id")

@@ -167,5 +167,9 @@ pub Migrations is db.Schema {
           add constraint only_suppliers_sell check ((price is null and stock_m3 is null) or kind = 'supplier')
         """,
     ),
+    db.step(
+      "add_haul_rate",
+      "alter table site add column haul_rate numeric(5, 2) check (haul_rate between 0.01 and 100)",
+    ),
   ]
 }

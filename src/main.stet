@@ -12,6 +12,7 @@ import server/http
 import ./access { Role }
 import ./accounts
 import ./database
+import ./haul_rate
 import ./refusals
 import ./reports
 import ./surveys
@@ -25,6 +26,7 @@ fn add_routes(edit router: http.Router<Text>) {
   sites.add_routes(edit router)
   materials.add_routes(edit router)
   areas.add_routes(edit router)
+  haul_rate.add_routes(edit router)
   loads.add_routes(edit router)
   surveys.add_routes(edit router)
   reports.add_routes(edit router)

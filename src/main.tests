@@ -29,6 +29,7 @@ fn busy_site(name: Str) -> TestSite {
     "{name} pit",
     "\"kind\":\"supplier\",\"material_id\":{site.add_material("gravel")},\"price\":4,\"stock_m3\":100",
   )
+  _ = site.engineer.put("{site.path}/haul-rate", `{"per_m3_km":0.5}`)
 
   revised = `{"name":"NAME bank","kind":"fill","x":0,"y":0,"design_m3":950,"forbids":["peat"]}`
   _ = site.engineer.put("{site.path}/areas/{at.bank}", revised.replace("NAME", name))
@@ -42,12 +43,14 @@ fn set_up_site(name: Str) -> Customer {
   Customer {
     people: [site.engineer, site.hauler, site.surveyor],
     never_changes: [
+      (field_crew, "select haul_rate from site where id = {id}"),
       (field_crew, "select * from member where site_id = {id}"),
       (field_crew, "select * from material where site_id = {id}"),
       (field_crew, "select * from area where site_id = {id}"),
       ([site.hauler], "select * from survey where site_id = {id}"),
       ([site.surveyor], "select * from load where site_id = {id}"),
     ],
+    refused: field_crew.map(who => (who, "/sites/:site/haul-rate")),
     never_sees: [([site.surveyor], "select ticket from load")],
   }
 }

@@ -142,6 +142,7 @@ fn writes(site: TestSite) -> List<Write> {
       codes: ["name_taken", "forbidden_soil", "fixed_field"],
     },
     Write { route: "DELETE /sites/:site/areas/:id", by: engineer, codes: ["area_in_use"] },
+    Write { route: "PUT /sites/:site/haul-rate", by: engineer, bodies: [`{"per_m3_km":0.5}`] },
     Write {
       route: "POST /sites/:site/loads",
       by: hauler,
