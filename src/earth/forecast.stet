@@ -301,8 +301,7 @@ fn suggestion(source: Source, need: Need, compacted: Int) -> SuggestedHaul {
     material_id: material_of(source),
     loose_m3: in_trucks(compacted, source.factors),
     compacted_m3: compacted,
-    distance_m: hauls.distance(source.area, need.area).round().to_int()
-      else panic("coordinates are bounded"),
+    distance_m: layout.whole_distance(source.area, need.area),
   }
 }
 

@@ -96,15 +96,10 @@ fn wastes_nothing(plan: Plan, sources: [Source], needs: [Need]) -> Bool {
   }
 }
 
-// In a straight line, in metres.
-pub fn distance(from: Area, to: Area) -> F64 {
-  F64((to.x - from.x).pow(2) + (to.y - from.y).pow(2)).sqrt()
-}
-
 // What it takes to deliver one compacted cubic metre, in loose cubic metres times decimetres.
 fn cost(source: Source, need: Need) -> u32 {
   loose = F64(source.factors.swell) / F64(source.factors.compaction)
-  decimetres = 10 * distance(source.area, need.area)
+  decimetres = 10 * layout.distance(source.area, need.area)
   u32((loose * decimetres).round().to_int() else panic("factors and coordinates are bounded"))
 }
 

@@ -37,6 +37,16 @@ pub fn Area.soil(self) -> Soil? {
   }
 }
 
+// In a straight line, in metres.
+pub fn distance(from: Area, to: Area) -> F64 {
+  F64((to.x - from.x).pow(2) + (to.y - from.y).pow(2)).sqrt()
+}
+
+// As the forecast shows it.
+pub fn whole_distance(from: Area, to: Area) -> Size {
+  distance(from, to).round().to_int() else panic("coordinates are bounded")
+}
+
 pub type Refusal = same_area | not_a_source | not_a_destination | forbidden_soil | mixed_stockpile
 
 // Why a truck can't take soil from one area to another, or none if it can.

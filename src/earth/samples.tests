@@ -2,6 +2,7 @@
 import ./book { Book, Survey }
 import ./ledger { Load }
 import ./layout { Area, AreaVolume, Coordinate, Offer, Soil }
+import ./prices { Price }
 import ./soil { Factors, LoadVolume, SoilType }
 
 pub const clay = Soil { material_id: 1, soil_type: :clay }
@@ -31,12 +32,23 @@ pub fn fill(
   Area { id, x, y: 0, purpose: :fill(forbids, design) }
 }
 
-pub fn supplier(id: Int, soil: Soil) -> Area {
-  Area { id, x: 0, y: 0, purpose: :supplier(soil, Offer {}) }
+pub fn supplier(
+  id: Int,
+  soil: Soil,
+  price: Price? = none,
+  stock: AreaVolume? = none,
+  x: Coordinate = 0,
+) -> Area {
+  Area { id, x, y: 0, purpose: :supplier(soil, Offer { price, stock }) }
 }
 
-pub fn tip(id: Int, forbids: List<SoilType> = []) -> Area {
-  Area { id, x: 0, y: 0, purpose: :tip(forbids, Map()) }
+pub fn tip(
+  id: Int,
+  forbids: List<SoilType> = [],
+  fees: [(SoilType, Price)] = [],
+  x: Coordinate = 0,
+) -> Area {
+  Area { id, x, y: 0, purpose: :tip(forbids, Map.of_pairs(fees)) }
 }
 
 pub fn hour(n: Int) -> Moment { Moment.epoch() + 1h * n }
