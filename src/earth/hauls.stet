@@ -1,9 +1,12 @@
 // Shares out the soil that's left among the fills that need it. As much as possible is placed, and
-// among the ways to do that, the one with the least hauling is chosen.
+// among the ways to do that, the one with the least hauling is chosen. If the site has prices,
+// priced_trips.stet chooses instead.
 //
 // Amounts are whole compacted cubic metres at both ends, which makes this a minimum-cost flow.
 import graph
 import ./layout { Area }
+import ./market { Market, Supplier }
+import ./priced_trips
 import ./soil { Factors }
 
 pub data Source { area: Area, factors: Factors, available: u32 }
@@ -12,8 +15,17 @@ pub data Need { area: Area, wanted: u32 }
 // `source` and `need` are positions in the lists that were given.
 pub data Haul { source: Size, need: Size, amount: u32 }
 
-// `spare` has an amount for each source, and `lacking` one for each need.
-pub data Plan { hauls: List<Haul>, spare: List<Int>, lacking: List<Int> }
+// `supplier` is a position in the market's list.
+pub data Order { supplier: Size, amount: u32 }
+
+// `spare` has an amount for each source, and `lacking` one for each need. With a market, `orders`
+// has a list for each need, which covers some or all of what it lacks.
+pub data Plan {
+  hauls: List<Haul>,
+  spare: List<Int>,
+  lacking: List<Int>,
+  orders: List<List<Order>> = [],
+}
 
 pub spec fn is_forbidden(from: Area, to: Area) -> Bool {
   from.soil() is some(soil) and to.purpose is :fill(forbids, _) and forbids.has(soil.soil_type)
@@ -28,7 +40,7 @@ pub spec fn brought_to(hauls: [Haul], need: Int) -> Int {
 }
 
 // The library's solver proposes the hauls, and this checks them.
-pub fn plan(sources: [Source], needs: [Need]) -> Plan {
+pub fn plan(sources: [Source], needs: [Need], market: Market? = none) -> Plan {
   claim every haul in result.hauls {
     haul.source < sources.size
       and haul.need < needs.size
@@ -50,7 +62,12 @@ pub fn plan(sources: [Source], needs: [Need]) -> Plan {
   // Nothing is bought for a fill while soil that could go there is thrown away.
   claim wastes_nothing(result, sources, needs)
 
-  hauls = cheapest_hauls(sources, needs)
+  (hauls, orders) = if market is some(priced) {
+    priced_trips.cheapest(sources, needs, priced)
+  } else {
+    (cheapest_hauls(sources, needs), [])
+  }
+
   var spare = sources.map(source => Int(source.available))
   var lacking = needs.map(need => Int(need.wanted))
   for at, haul in hauls {
@@ -68,8 +85,12 @@ pub fn plan(sources: [Source], needs: [Need]) -> Plan {
     lacking[haul.need] -= haul.amount
   }
 
-  proposed = Plan { hauls, spare, lacking }
+  proposed = Plan { hauls, spare, lacking, orders }
   if not is_sound(proposed, sources, needs) { panic("the solver's hauls break a rule") }
+  if market is some(priced) and not has_sound_orders(proposed, priced.suppliers, needs) {
+    panic("the solver's orders break a rule")
+  }
+
   proposed
 }
 
@@ -79,13 +100,33 @@ fn can_haul(source: Source, need: Need) -> Bool {
 
 fn is_sound(plan: Plan, sources: [Source], needs: [Need]) -> Bool {
   plan.hauls.all(
-    haul => haul.source < sources.size
+    haul => haul.amount > 0
+      and haul.source < sources.size
       and haul.need < needs.size
       and can_haul(sources[haul.source], needs[haul.need])
   )
     and plan.spare.all(amount => amount >= 0)
     and plan.lacking.all(amount => amount >= 0)
     and wastes_nothing(plan, sources, needs)
+}
+
+fn has_sound_orders(plan: Plan, suppliers: [Supplier], needs: [Need]) -> Bool {
+  plan.orders.size == needs.size
+    and (every j in 0..needs.size {
+      plan.orders[j].all(
+        order => order.amount > 0
+          and order.supplier < suppliers.size
+          and layout.trip_refusal(suppliers[order.supplier].area, needs[j].area) is none
+      ) and plan.orders[j].sum(order => Int(order.amount)) <= plan.lacking[j]
+    })
+    and every k in 0..suppliers.size {
+      suppliers[k].available is not some(most)
+        or plan.orders.sum(orders => orders.sum(order => if order.supplier == k {
+          Int(order.amount)
+        } else {
+          0
+        })) <= most
+    }
 }
 
 fn wastes_nothing(plan: Plan, sources: [Source], needs: [Need]) -> Bool {

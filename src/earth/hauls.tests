@@ -1,5 +1,5 @@
 import ./layout { Coordinate, Soil }
-import ./samples { clay, cut, estimates, fill, sand }
+import ./samples { clay, cut, estimates, fill, sand, supplier }
 import ./soil { SoilType }
 
 fn source(id: Int, soil: Soil, available: u32, x: Coordinate = 0) -> Source {
@@ -74,6 +74,26 @@ test "the check refuses each kind of bad plan" {
   expect not is_sound(Plan { ..good, spare: [-1] }, sources, open)
   expect not is_sound(Plan { ..good, lacking: [-1] }, sources, open)
   expect not is_sound(Plan { hauls: [], spare: [5], lacking: [5] }, sources, open)
+}
+
+test "the check refuses each kind of bad order" {
+  factors = estimates()[clay.material_id]
+  pit = [Supplier { area: supplier(1, clay), factors, price: 1, available: 8 }]
+  (open, picky) = ([need(2, 5), need(3, 5)], [need(2, 5), need(3, 5, [:clay])])
+  expect has_sound_orders(ordering([5, 3]), pit, open)
+  expect not has_sound_orders(ordering([5, 3]), pit, picky)
+  expect not has_sound_orders(ordering([5, 3]), [], open)
+  expect not has_sound_orders(ordering(each([5, 4], [6, 1], [5, 0])), pit, open)
+}
+
+// Two fills each lack 5, and order these amounts from the first supplier.
+fn ordering(amounts: [u32; 2]) -> Plan {
+  Plan {
+    hauls: [],
+    spare: [],
+    lacking: [5, 5],
+    orders: amounts.map(amount => [Order { supplier: 0, amount }].list()),
+  }
 }
 
 // ## Against every possible plan
