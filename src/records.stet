@@ -9,7 +9,9 @@ import ./areas
 import ./earth/book { Book, Survey }
 import ./earth/layout { AreaVolume }
 import ./earth/ledger { Ledger, Load }
+import ./earth/prices { Rate }
 import ./earth/soil { Factors }
+import ./haul_rate
 
 // Loads are read this many at a time, so a report's memory doesn't grow with them.
 const loads_per_read = 5000
@@ -49,18 +51,20 @@ pub data Reconciled {
   estimates: Map<Int, Factors>,
   books: List<Book>,
   calibration: Calibration,
+  rate: Rate?,
 }
 
 // The fit runs after the snapshot has ended, and shares its core with other requests.
 pub fn reconcile(member: Member, request: http.Request) -> Reconciled {
-  (books, materials) = db.snapshot(tx => {
+  (books, materials, rate) = db.snapshot(tx => {
     (
       read_ledger(edit tx, member).books.values(),
       tx.all<Material>("select * from {access.materials(member)} order by id"),
+      haul_rate.find(edit tx, member),
     )
   })
 
   estimates = Map.of(materials, material => (material.id.value, material.estimate))
   fitted = request.compute(() => calibration.calibrate(books, estimates))
-  Reconciled { materials, estimates, books, calibration: fitted }
+  Reconciled { materials, estimates, books, calibration: fitted, rate }
 }

@@ -17,6 +17,7 @@ fn switch_state() {
       loads as (update load set voided_at = case when voided_at is null then now() end
         where id in (1, {loads_per_read + 2})),
       surveys as (update survey set voided_at = case when voided_at is null then now() end),
+      sites as (update site set haul_rate = 3 - haul_rate),
       areas as (update area set design_m3 = 5000 - design_m3 where kind = 'excavation')
     update material set swell = 2.5 - swell
     """))
@@ -26,6 +27,7 @@ test "a report that takes several reads shows the site as it was at one moment" 
   with_server(() => {
     (site, at) = lay_out()
     expect site.survey(at.bank, "2027-01-01T12:00:00Z", 50).status() == 201
+    expect site.engineer.put("{site.path}/haul-rate", `{"per_m3_km":1}`).status() == 200
     with db.Pool = db.new_pool(), Db = test_db.of_scene() {
       db.transaction(tx => tx.execute("""
         insert into load (site_id, hauler_id, ticket, from_area_id, to_area_id, loose_m3, left_at, arrived_at)
@@ -34,7 +36,7 @@ test "a report that takes several reads shows the site as it was at one moment" 
         """))
       expect site.engineer.get("{site.path}/totals").int_at("loads") == loads_per_read + 2
 
-      path = "{site.path}/{each("totals", "progress")}"
+      path = "{site.path}/{each("totals", "progress", "forecast")}"
       before = site.engineer.get(path).body
       switch_state()
       after = site.engineer.get(path).body

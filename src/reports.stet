@@ -151,7 +151,7 @@ fn show_forecast(member: Member, request: http.Request) -> ForecastView {
   })
 
   request.compute(() => ForecastView {
-    forecast: Flat(forecast.forecast(site.books, soils, site.calibration)),
+    forecast: Flat(forecast.forecast(site.books, soils, site.calibration, site.rate)),
     warnings: warnings.find(site.books, site.estimates, site.calibration),
   })
 }

@@ -1,12 +1,15 @@
 // How a site will end: the hauls that are left, and the soil to dispose of or to buy. It's an
-// estimate, so volumes are whole cubic metres.
+// estimate, so volumes are whole cubic metres. The optional fields are there just when the site has
+// a rate.
 part forecast_terms
 
 import json { Json }
 import ./book { Book }
 import ./calibration { Calibration }
-import ./hauls { Haul, Need, Source }
+import ./hauls { Haul, Need, Order, Source }
 import ./layout { Area, Soil }
+import ./market { Market, Supplier }
+import ./prices { Rate }
 import ./progress
 import ./soil { Factors, SoilType, Volume, nearest }
 
@@ -20,13 +23,37 @@ pub data SuggestedHaul {
   loose_m3: Int,
   compacted_m3: Int,
   distance_m: Int,
+  cost: Int? = none,
 }
 
-pub data Disposal { area_id: Int, material_id: Int, loose_m3: Int }
+// The last three are `some(none)`, which is sent as null, if no tip has a fee for this soil.
+pub data Disposal {
+  area_id: Int,
+  material_id: Int,
+  loose_m3: Int,
+  tip_id: Int?? = none,
+  distance_m: Int?? = none,
+  cost: Int?? = none,
+}
 
 // Any one of the choices would finish the fill.
-pub data Purchase { area_id: Int, compacted_m3: Int, choices: List<Choice> }
+pub data Purchase {
+  area_id: Int,
+  compacted_m3: Int,
+  choices: List<Choice>,
+  orders: List<SuggestedOrder>? = none,
+  unsourced_m3: Int? = none,
+}
+
 pub data Choice { material_id: Int, loose_m3: Int }
+
+pub data SuggestedOrder {
+  supplier_id: Int,
+  loose_m3: Int,
+  compacted_m3: Int,
+  distance_m: Int,
+  cost: Int,
+}
 
 pub data Forecast is Json {
   outcome: Outcome,
@@ -35,10 +62,17 @@ pub data Forecast is Json {
   hauls: List<SuggestedHaul>,
   to_dispose: List<Disposal>,
   to_buy: List<Purchase>,
+  cost: Int? = none,
+  complete: Bool? = none,
 }
 
 // `soils` is all of the site's materials.
-pub fn forecast(books: [Book], soils: [Soil], calibration: Calibration) -> Forecast {
+pub fn forecast(
+  books: [Book],
+  soils: [Soil],
+  calibration: Calibration,
+  rate: Rate? = none,
+) -> Forecast {
   require every later in 0..books.size {
     every earlier in 0..later { books[earlier].area.id != books[later].area.id }
   }
@@ -107,17 +141,36 @@ pub fn forecast(books: [Book], soils: [Soil], calibration: Calibration) -> Forec
     == (result.shortfall_compacted_m3 > 0)
 
   (sources, needs) = work_left(books, calibration)
-  plan = hauls.plan(sources, needs)
-  to_dispose = disposals(sources, plan.spare)
-  to_buy = purchases(needs, plan.lacking, soils, calibration)
+  market = rate.map(per_m3_km => Market(books, calibration, per_m3_km))
+  plan = hauls.plan(sources, needs, market)
+  suggested = suggestions(plan.hauls, sources, needs, rate)
+  to_dispose = disposals(sources, plan.spare, market)
+  to_buy = purchases(needs, plan.lacking, plan.orders, soils, calibration, market)
   Forecast {
     outcome: outcome(not to_dispose.is_empty(), not to_buy.is_empty()),
     surplus_loose_m3: to_dispose.sum(disposal => disposal.loose_m3),
     shortfall_compacted_m3: to_buy.sum(purchase => purchase.compacted_m3),
-    hauls: suggestions(plan.hauls, sources, needs),
+    cost: rate.map(_ => total_cost(suggested, to_dispose, to_buy)),
+    complete: rate.map(_ => is_complete(to_dispose, to_buy)),
+    hauls: suggested,
     to_dispose,
     to_buy,
   }
+}
+
+fn total_cost(suggested: [SuggestedHaul], to_dispose: [Disposal], to_buy: [Purchase]) -> Int {
+  suggested.sum(haul => haul.cost else 0)
+    + to_dispose.sum(disposal => if disposal.cost is some(some(cost)) { cost } else { 0 })
+    + to_buy.sum(purchase => if purchase.orders is some(orders) {
+      orders.sum(order => order.cost)
+    } else {
+      0
+    })
+}
+
+fn is_complete(to_dispose: [Disposal], to_buy: [Purchase]) -> Bool {
+  to_dispose.all(disposal => disposal.tip_id is some(some(_)))
+    and to_buy.all(purchase => purchase.unsourced_m3 == 0)
 }
 
 table outcome(has_spare: Bool, is_short: Bool) -> Outcome {
@@ -186,7 +239,7 @@ fn work_left(books: [Book], calibration: Calibration) -> (List<Source>, List<Nee
   (sources, needs)
 }
 
-fn disposals(sources: [Source], spare: [Int]) -> List<Disposal> {
+fn disposals(sources: [Source], spare: [Int], market: Market?) -> List<Disposal> {
   proved require spare.size == sources.size and every amount in spare { amount >= 0 }
   proved require are_distinct(sources, source => source.area.id)
 
@@ -209,22 +262,32 @@ fn disposals(sources: [Source], spare: [Int]) -> List<Disposal> {
     }
 
     if spare[at] == 0 { continue }
-    loose_m3 = in_trucks(spare[at], source.factors)
-    to_dispose.push(Disposal {
-      area_id: source.area.id,
-      material_id: material_of(source),
-      loose_m3,
-    })
+    to_dispose.push(disposal_of(source, spare[at], market))
   }
 
   to_dispose
 }
 
+fn disposal_of(source: Source, compacted: Int, market: Market?) -> Disposal {
+  loose_m3 = in_trucks(compacted, source.factors)
+  unpriced = Disposal { area_id: source.area.id, material_id: material_of(source), loose_m3 }
+  priced = market else return unpriced
+  tip = priced.best_tip(source.area)
+  Disposal {
+    ..unpriced,
+    tip_id: some(tip?.tip_id),
+    distance_m: some(tip.map(best => Int(best.distance_m))),
+    cost: some(tip.map(best => prices.line_cost(loose_m3, best.fee, priced.rate, best.distance_m))),
+  }
+}
+
 fn purchases(
   needs: [Need],
   lacking: [Int],
+  orders: [List<Order>],
   soils: [Soil],
   calibration: Calibration,
+  market: Market?,
 ) -> List<Purchase> {
   proved require lacking.size == needs.size and every amount in lacking { amount >= 0 }
   proved require are_distinct(needs, need => need.area.id)
@@ -247,10 +310,30 @@ fn purchases(
     if lacking[at] == 0 { continue }
     :fill(forbids, _) = need.area.purpose else panic("only a fill needs soil")
     choices = choices_for(lacking[at], forbids, soils, calibration)
-    to_buy.push(Purchase { area_id: need.area.id, compacted_m3: lacking[at], choices })
+    var purchase = Purchase { area_id: need.area.id, compacted_m3: lacking[at], choices }
+    if market is some(priced) {
+      purchase.orders = orders[at].map(
+        order => suggested_order(priced.suppliers[order.supplier], need, order.amount, priced.rate)
+      )
+      purchase.unsourced_m3 = lacking[at] - orders[at].sum(order => Int(order.amount))
+    }
+
+    to_buy.push(purchase)
   }
 
   to_buy
+}
+
+fn suggested_order(supplier: Supplier, need: Need, compacted: Int, rate: Rate) -> SuggestedOrder {
+  loose_m3 = in_trucks(compacted, supplier.factors)
+  distance_m = layout.whole_distance(supplier.area, need.area)
+  SuggestedOrder {
+    supplier_id: supplier.area.id,
+    loose_m3,
+    compacted_m3: compacted,
+    distance_m,
+    cost: prices.line_cost(loose_m3, supplier.price, rate, distance_m),
+  }
 }
 
 fn choices_for(
@@ -272,7 +355,12 @@ fn choices_for(
   })
 }
 
-fn suggestions(planned: [Haul], sources: [Source], needs: [Need]) -> List<SuggestedHaul> {
+fn suggestions(
+  planned: [Haul],
+  sources: [Source],
+  needs: [Need],
+  rate: Rate?,
+) -> List<SuggestedHaul> {
   proved require every haul in planned { haul.source < sources.size and haul.need < needs.size }
   proved require are_distinct(sources, source => source.area.id)
     and are_distinct(needs, need => need.area.id)
@@ -289,19 +377,22 @@ fn suggestions(planned: [Haul], sources: [Source], needs: [Need]) -> List<Sugges
     hauled_to(result, needs[j].area.id) == hauls.brought_to(planned, j)
   }
 
-  planned.map(haul => suggestion(sources[haul.source], needs[haul.need], haul.amount))
+  planned.map(haul => suggestion(sources[haul.source], needs[haul.need], haul.amount, rate))
 }
 
-fn suggestion(source: Source, need: Need, compacted: Int) -> SuggestedHaul {
+fn suggestion(source: Source, need: Need, compacted: Int, rate: Rate?) -> SuggestedHaul {
   claim describes(result, source, need, compacted)
 
+  loose_m3 = in_trucks(compacted, source.factors)
+  distance_m = layout.whole_distance(source.area, need.area)
   SuggestedHaul {
     from_area_id: source.area.id,
     to_area_id: need.area.id,
     material_id: material_of(source),
-    loose_m3: in_trucks(compacted, source.factors),
+    loose_m3,
     compacted_m3: compacted,
-    distance_m: layout.whole_distance(source.area, need.area),
+    distance_m,
+    cost: rate.map(per_m3_km => prices.line_cost(loose_m3, 0, per_m3_km, distance_m)),
   }
 }
 
