@@ -80,6 +80,12 @@ with running() as server:
         ("doubtful_survey", 1 + n) for n in range(CUTS + FILLS)
     ]
 
+    # There's no tip, so a rate prices only the hauls.
+    timed(engineer, "PUT", "/haul-rate", {"per_m3_km": 0.5})
+    priced = timed(engineer, "GET", "/forecast")
+    assert (priced["complete"], priced["warnings"]) == (False, warnings)
+    assert priced["cost"] == sum(haul["cost"] for haul in priced["hauls"]) > 0
+
     for path in ["/loads", "/loads?area_id=500", "/loads?ticket=t4999", "/surveys", "/areas"]:
         assert timed(engineer, "GET", path)["items"]
 
