@@ -8,8 +8,8 @@ import ./book { Book }
 import ./calibration { Calibration }
 import ./hauls { Haul, Need, Order, Source }
 import ./layout { Area, Soil }
-import ./market { Market, Supplier }
-import ./prices { Rate }
+import ./market { Market, Supplier, fee_at, is_supplier, left_to_sell }
+import ./prices { Rate, exact_cost }
 import ./progress
 import ./soil { Factors, SoilType, Volume, nearest }
 
@@ -140,6 +140,55 @@ pub fn forecast(
   claim (result.outcome is :shortfall | :surplus_and_shortfall)
     == (result.shortfall_compacted_m3 > 0)
 
+  // Without a rate, nothing is priced.
+  claim if rate is none { is_unpriced(result) }
+
+  // A line's cost follows from the loose volume and the distance that it shows.
+  claim if rate is some(per_m3_km) {
+    every haul in result.hauls {
+      haul.cost == exact_cost(haul.loose_m3, 0, per_m3_km, haul.distance_m)
+    }
+  }
+
+  // Spare soil goes to a tip that allows it and has a fee for it, unless there's no such tip.
+  claim if rate is some(per_m3_km) {
+    every disposal in result.to_dispose {
+      any book in books {
+        book.area.id == disposal.area_id and is_tipped(disposal, book.area, books, per_m3_km)
+      }
+    }
+  }
+
+  // An order is from a supplier that has a price, and whose soil the fill allows.
+  claim if rate is some(per_m3_km) {
+    every purchase in result.to_buy {
+      any book in books {
+        book.area.id == purchase.area_id
+          and is_sourced(purchase, book.area, books, calibration, per_m3_km)
+      }
+    }
+  }
+
+  // A fill's orders and what's unsourced add up to what it must buy.
+  claim if rate is not none {
+    every purchase in result.to_buy { adds_up(purchase) }
+  }
+
+  // A supplier's orders never exceed what it has left.
+  claim every book in books {
+    left_to_sell(book, calibration) is not some(left)
+      or sold_by(result.to_buy, book.area.id) <= left
+  }
+
+  // The priced summary agrees with the lists too.
+  claim if rate is not none {
+    result.cost == sum_of_lines(result.hauls, result.to_dispose, result.to_buy)
+  }
+
+  claim if rate is not none {
+    result.complete == not has_stranded_soil(result.to_dispose, result.to_buy)
+  }
+
   (sources, needs) = work_left(books, calibration)
   market = rate.map(per_m3_km => Market(books, calibration, per_m3_km))
   plan = hauls.plan(sources, needs, market)
@@ -159,6 +208,8 @@ pub fn forecast(
 }
 
 fn total_cost(suggested: [SuggestedHaul], to_dispose: [Disposal], to_buy: [Purchase]) -> Int {
+  claim result == sum_of_lines(suggested, to_dispose, to_buy)
+
   suggested.sum(haul => haul.cost else 0)
     + to_dispose.sum(disposal => if disposal.cost is some(some(cost)) { cost } else { 0 })
     + to_buy.sum(purchase => if purchase.orders is some(orders) {
@@ -249,6 +300,12 @@ fn disposals(sources: [Source], spare: [Int], market: Market?) -> List<Disposal>
     }
   }
 
+  claim every disposal in result {
+    any source in sources {
+      source.area.id == disposal.area_id and uses_market(disposal, source.area, market)
+    }
+  }
+
   claim every i in 0..sources.size {
     disposed_from(result, sources[i].area.id) == as_loose(spare[i], sources[i].factors)
   }
@@ -269,6 +326,11 @@ fn disposals(sources: [Source], spare: [Int], market: Market?) -> List<Disposal>
 }
 
 fn disposal_of(source: Source, compacted: Int, market: Market?) -> Disposal {
+  claim gives(source.area, result.area_id, result.material_id)
+  claim result.loose_m3 == as_loose(compacted, source.factors)
+    and if compacted > 0 { result.loose_m3 > 0 }
+  claim uses_market(result, source.area, market)
+
   loose_m3 = in_trucks(compacted, source.factors)
   unpriced = Disposal { area_id: source.area.id, material_id: material_of(source), loose_m3 }
   priced = market else return unpriced
@@ -291,6 +353,23 @@ fn purchases(
 ) -> List<Purchase> {
   proved require lacking.size == needs.size and every amount in lacking { amount >= 0 }
   proved require are_distinct(needs, need => need.area.id)
+  proved require if market is some(priced) {
+    hauls.are_sound(orders, priced.suppliers, needs, lacking)
+      and are_distinct(priced.suppliers, supplier => supplier.area.id)
+  }
+
+  claim every purchase in result {
+    any need in needs {
+      need.area.id == purchase.area_id and buys_in_market(purchase, need.area, market)
+    }
+  }
+
+  claim every id: Int { is_supplier_id(id, market) or sold_by(result, id) == 0 }
+  claim if market is some(priced) {
+    every k, supplier in priced.suppliers {
+      sold_by(result, supplier.area.id) == orders.sum(one_fill => hauls.ordered_from(one_fill, k))
+    }
+  }
 
   claim every purchase in result {
     purchase.compacted_m3 > 0 and any j in 0..needs.size {
@@ -307,24 +386,56 @@ fn purchases(
       bought_for(to_buy, needs[j].area.id) == if j < at { lacking[j] } else { 0 }
     }
 
+    // Each supplier has sold what the fills so far order from it.
+    invariant every id: Int { is_supplier_id(id, market) or sold_by(to_buy, id) == 0 }
+    invariant if market is some(priced) {
+      every k, supplier in priced.suppliers {
+        sold_by(to_buy, supplier.area.id)
+          == orders[..at].sum(one_fill => hauls.ordered_from(one_fill, k))
+      }
+    }
+
     if lacking[at] == 0 { continue }
     :fill(forbids, _) = need.area.purpose else panic("only a fill needs soil")
     choices = choices_for(lacking[at], forbids, soils, calibration)
-    var purchase = Purchase { area_id: need.area.id, compacted_m3: lacking[at], choices }
-    if market is some(priced) {
-      purchase.orders = orders[at].map(
-        order => suggested_order(priced.suppliers[order.supplier], need, order.amount, priced.rate)
-      )
-      purchase.unsourced_m3 = lacking[at] - orders[at].sum(order => Int(order.amount))
-    }
-
-    to_buy.push(purchase)
+    unpriced = Purchase { area_id: need.area.id, compacted_m3: lacking[at], choices }
+    to_buy.push(
+      if market is some(priced) {
+        with_orders(unpriced, need, orders[at], priced)
+      } else {
+        unpriced
+      }
+    )
   }
 
   to_buy
 }
 
+fn with_orders(unpriced: Purchase, need: Need, orders: [Order], market: Market) -> Purchase {
+  proved require hauls.suits(orders, market.suppliers, need, unpriced.compacted_m3)
+  proved require are_distinct(market.suppliers, supplier => supplier.area.id)
+
+  claim result.area_id == unpriced.area_id
+    and result.compacted_m3 == unpriced.compacted_m3
+    and result.choices == unpriced.choices
+  claim buys_in_market(result, need.area, market)
+  claim every id: Int { is_supplier_id(id, market) or sold_in(result, id) == 0 }
+  claim every k, supplier in market.suppliers {
+    sold_in(result, supplier.area.id) == hauls.ordered_from(orders, k)
+  }
+
+  Purchase {
+    ..unpriced,
+    orders: orders.map(
+      order => suggested_order(market.suppliers[order.supplier], need, order.amount, market.rate)
+    ),
+    unsourced_m3: unpriced.compacted_m3 - orders.sum(order => Int(order.amount)),
+  }
+}
+
 fn suggested_order(supplier: Supplier, need: Need, compacted: Int, rate: Rate) -> SuggestedOrder {
+  claim is_order(result, supplier, rate) and result.compacted_m3 == compacted
+
   loose_m3 = in_trucks(compacted, supplier.factors)
   distance_m = layout.whole_distance(supplier.area, need.area)
   SuggestedOrder {

@@ -76,6 +76,104 @@ spec fn is_for(purchase: Purchase, area: Area, soils: [Soil], calibration: Calib
     and offers(purchase.choices, purchase.compacted_m3, forbids, soils, calibration)
 }
 
+// ## Prices
+
+spec fn is_unpriced(found: Forecast) -> Bool {
+  found.cost is none
+    and found.complete is none
+    and found.hauls.all(haul => haul.cost is none)
+    and found.to_dispose.all(
+      disposal => disposal.tip_id is none and disposal.distance_m is none and disposal.cost is none
+    )
+    and found.to_buy.all(purchase => purchase.orders is none and purchase.unsourced_m3 is none)
+}
+
+spec fn goes_to(disposal: Disposal, from: Area, tip: Area, rate: Rate) -> Bool {
+  fee_at(tip, from) is some(fee)
+    and disposal.tip_id is some(some(tip_id))
+    and tip_id == tip.id
+    and disposal.distance_m is some(some(metres))
+    and disposal.cost is some(some(cost))
+    and cost == exact_cost(disposal.loose_m3, fee, rate, metres)
+}
+
+spec fn goes_nowhere(disposal: Disposal) -> Bool {
+  disposal.tip_id is some(none)
+    and disposal.distance_m is some(none)
+    and disposal.cost is some(none)
+}
+
+spec fn is_tipped(disposal: Disposal, from: Area, books: [Book], rate: Rate) -> Bool {
+  if goes_nowhere(disposal) {
+    every book in books { fee_at(book.area, from) is none }
+  } else {
+    any book in books { goes_to(disposal, from, book.area, rate) }
+  }
+}
+
+spec fn comes_from(
+  order: SuggestedOrder,
+  from: Area,
+  fill: Area,
+  calibration: Calibration,
+  rate: Rate,
+) -> Bool {
+  from.id == order.supplier_id
+    and would_take(fill, from)
+    and from.purpose is :supplier(soil, offer)
+    and offer.price is some(price)
+    and order.compacted_m3 > 0
+    and order.loose_m3 == as_loose(order.compacted_m3, calibration.exact_factors(soil.material_id))
+    and order.cost == exact_cost(order.loose_m3, price, rate, order.distance_m)
+}
+
+spec fn is_sourced(
+  purchase: Purchase,
+  fill: Area,
+  books: [Book],
+  calibration: Calibration,
+  rate: Rate,
+) -> Bool {
+  purchase.orders is some(orders) and every order in orders {
+    any book in books { comes_from(order, book.area, fill, calibration, rate) }
+  }
+}
+
+spec fn adds_up(purchase: Purchase) -> Bool {
+  purchase.orders is some(orders)
+    and purchase.unsourced_m3 is some(unsourced)
+    and unsourced >= 0
+    and orders.sum(order => order.compacted_m3) + unsourced == purchase.compacted_m3
+}
+
+spec fn sold_in(purchase: Purchase, supplier_id: Int) -> Int {
+  orders = purchase.orders else return 0
+  orders.sum(order => if order.supplier_id == supplier_id { order.compacted_m3 } else { 0 })
+}
+
+spec fn sold_by(to_buy: [Purchase], supplier_id: Int) -> Int {
+  to_buy.sum(purchase => sold_in(purchase, supplier_id))
+}
+
+spec fn sum_of_lines(
+  suggested: [SuggestedHaul],
+  to_dispose: [Disposal],
+  to_buy: [Purchase],
+) -> Int {
+  suggested.sum(haul => haul.cost else 0)
+    + to_dispose.sum(disposal => if disposal.cost is some(some(cost)) { cost } else { 0 })
+    + to_buy.sum(purchase => if purchase.orders is some(orders) {
+      orders.sum(order => order.cost)
+    } else {
+      0
+    })
+}
+
+spec fn has_stranded_soil(to_dispose: [Disposal], to_buy: [Purchase]) -> Bool {
+  to_dispose.any(disposal => disposal.tip_id is some(none))
+    or to_buy.any(purchase => purchase.unsourced_m3 is some(unsourced) and unsourced > 0)
+}
+
 // ## For the helpers' claims
 
 spec fn is_source(source: Source, book: Book, calibration: Calibration) -> Bool {
@@ -102,4 +200,33 @@ spec fn describes(suggested: SuggestedHaul, source: Source, need: Need, compacte
     and suggested.to_area_id == need.area.id
     and suggested.compacted_m3 == compacted
     and suggested.loose_m3 == as_loose(compacted, source.factors)
+}
+
+spec fn uses_market(disposal: Disposal, from: Area, market: Market?) -> Bool {
+  priced = market
+    else return disposal.tip_id is none and disposal.distance_m is none and disposal.cost is none
+  if goes_nowhere(disposal) {
+    every tip in priced.tips { fee_at(tip, from) is none }
+  } else {
+    any tip in priced.tips { goes_to(disposal, from, tip, priced.rate) }
+  }
+}
+
+spec fn is_order(order: SuggestedOrder, supplier: Supplier, rate: Rate) -> Bool {
+  order.supplier_id == supplier.area.id
+    and order.loose_m3 == as_loose(order.compacted_m3, supplier.factors)
+    and order.cost == exact_cost(order.loose_m3, supplier.price, rate, order.distance_m)
+}
+
+spec fn buys_in_market(purchase: Purchase, fill: Area, market: Market?) -> Bool {
+  priced = market else return purchase.orders is none and purchase.unsourced_m3 is none
+  adds_up(purchase) and purchase.orders is some(orders) and every order in orders {
+    order.compacted_m3 > 0 and any supplier in priced.suppliers {
+      is_order(order, supplier, priced.rate) and not hauls.is_forbidden(supplier.area, fill)
+    }
+  }
+}
+
+spec fn is_supplier_id(id: Int, market: Market?) -> Bool {
+  market is some(priced) and any supplier in priced.suppliers { supplier.area.id == id }
 }

@@ -39,6 +39,35 @@ pub spec fn brought_to(hauls: [Haul], need: Int) -> Int {
   hauls.sum(haul => if haul.need == need { Int(haul.amount) } else { 0 })
 }
 
+pub spec fn ordered_from(orders: [Order], supplier: Int) -> Int {
+  orders.sum(order => if order.supplier == supplier { Int(order.amount) } else { 0 })
+}
+
+// The orders are for soil that the fill allows, and for no more than it lacks.
+pub spec fn suits(orders: [Order], suppliers: [Supplier], need: Need, lacking: Int) -> Bool {
+  orders.sum(order => Int(order.amount)) <= lacking and every order in orders {
+    order.amount > 0
+      and order.supplier < suppliers.size
+      and not is_forbidden(suppliers[order.supplier].area, need.area)
+  }
+}
+
+// Each fill's orders suit it, and no supplier sells more than it has left.
+pub spec fn are_sound(
+  orders: [List<Order>],
+  suppliers: [Supplier],
+  needs: [Need],
+  lacking: [Int],
+) -> Bool {
+  orders.size == needs.size
+    and lacking.size == needs.size
+    and (every j in 0..needs.size { suits(orders[j], suppliers, needs[j], lacking[j]) })
+    and every k, supplier in suppliers {
+      supplier.available is not some(most)
+        or orders.sum(one_fill => ordered_from(one_fill, k)) <= most
+    }
+}
+
 // The library's solver proposes the hauls, and this checks them.
 pub fn plan(sources: [Source], needs: [Need], market: Market? = none) -> Plan {
   claim every haul in result.hauls {
@@ -61,6 +90,10 @@ pub fn plan(sources: [Source], needs: [Need], market: Market? = none) -> Plan {
 
   // Nothing is bought for a fill while soil that could go there is thrown away.
   claim wastes_nothing(result, sources, needs)
+
+  claim if market is some(priced) {
+    are_sound(result.orders, priced.suppliers, needs, result.lacking)
+  }
 
   (hauls, orders) = if market is some(priced) {
     priced_trips.cheapest(sources, needs, priced)
@@ -111,6 +144,10 @@ fn is_sound(plan: Plan, sources: [Source], needs: [Need]) -> Bool {
 }
 
 fn has_sound_orders(plan: Plan, suppliers: [Supplier], needs: [Need]) -> Bool {
+  proved require plan.lacking.size == needs.size
+
+  claim if result { are_sound(plan.orders, suppliers, needs, plan.lacking) }
+
   plan.orders.size == needs.size
     and (every j in 0..needs.size {
       plan.orders[j].all(
