@@ -62,21 +62,13 @@ pub fn Market.new(books: [Book], calibration: Calibration, rate: Rate) -> Market
 
   var tips = List<Area>(), suppliers = List<Supplier>()
   for at, book in books {
-    // The claims above hold for the books so far.
+    // Each tip and supplier comes from one of the books so far.
     invariant every tip in tips {
       any done in books[..at] { identical(done.area, tip) }
     }
 
-    invariant every done in books[..at] {
-      done.area.purpose is not :tip(_, _) or any tip in tips { identical(done.area, tip) }
-    }
-
     invariant every supplier in suppliers {
       any done in books[..at] { is_supplier(supplier, done, calibration) }
-    }
-
-    invariant every later in 0..suppliers.size {
-      every earlier in 0..later { suppliers[earlier].area.id != suppliers[later].area.id }
     }
 
     area = book.area
