@@ -87,3 +87,16 @@ test "the database refuses a hauler's ticket a second time, in either case" {
     expect not is_stored(new_load(each("T1", "t1"), at.sand_cut, at.core))
   })
 }
+
+test "the database keeps bans and prices to their kinds of area, and a fee from a forbidden type" {
+  with_server(() => {
+    (site, at) = lay_out()
+    tip = site.add_area("tip", `"kind":"tip","fees":{"clay":8}`)
+    expect is_stored("update area set forbids = array['sand'] where id = {tip}")
+    expect not is_stored("update area set forbids = array['sand', 'clay'] where id = {tip}")
+    expect not is_stored("update area set price = 1 where id = {tip}")
+    expect not is_stored("update area set fees = jsonb_build_object() where id = {at.bank}")
+    expect not is_stored("update area set forbids = null where id = {at.bank}")
+    expect not is_stored("update area set forbids = array['sand'] where id = {at.clay_pile}")
+  })
+}
