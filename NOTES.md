@@ -43,6 +43,7 @@ None.
 - The engineer's estimate of a factor counts as much as 200 bank m³ of measurements.
 - The forecast assumes that every excavation is dug to its design and every stockpile is cleared. It's in whole cubic metres, each rounded by itself, and suggests hauls only to fills.
 - A rate can be changed, but not taken away. A `PUT` of an area replaces all of it, so a tip's `forbids` or `fees`, or a supplier's `price` or `stock_m3`, is removed if it's left out.
+- A write that's repeated with its `idempotency-key` gets its first reply, even if its engineer has since been given another job. That shows only the prices or the rate that the request itself has.
 - A supplier's live loads count against its stock wherever they went, and even if they're from before the stock was entered.
 - Trips are compared by the whole metres that their lines show. A source's spare soil all goes to one tip, which is the one with the lowest id if several cost the same.
 - Each order's loose volume is rounded by itself, so a supplier's orders can add up to a little more loose volume than it has left, by about half a cubic metre each.

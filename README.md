@@ -1,6 +1,6 @@
 # Earth Dug, Hauled and Packed
 
-An HTTP service on Postgres that reconciles truckloads of soil with aerial surveys. Haulers record loads, a mapping firm enters the volumes it measures, and the service learns how each material swells and compacts. The site engineer gets what remains to be moved, suggested hauls, and an estimate of the soil to buy or dispose of.
+An HTTP service on Postgres that reconciles truckloads of soil with aerial surveys. Haulers record loads, a mapping firm enters the volumes it measures, and the service learns how each material swells and compacts. The site engineer gets what remains to be moved, suggested hauls, and an estimate of the soil to buy or dispose of. With prices, it also says which tips and suppliers to use, and what it will all cost.
 
 Soil has three volumes, all in cubic metres: **bank** in the ground, **loose** in a truck or a stockpile, and **compacted** in a fill. A material's `swell` is loose over bank, and its `compaction` is compacted over bank.
 
@@ -47,7 +47,8 @@ Send a bearer token. The admin adds accounts (`POST /accounts`), lists each one'
 | `GET /members`, `PUT` or `DELETE /members/:account_id` | Engineer | A `job`: `engineer`, `hauler` or `surveyor` |
 | `POST /materials`, `PUT /materials/:id` | Engineer | `name`, `soil_type`, and optionally `estimate: {swell, compaction}` in place of the type's usual factors |
 | `POST /areas`, `PUT` or `DELETE /areas/:id` | Engineer | `name`, `kind`, `x` and `y` in whole metres, and the kind's fields below |
-| `GET /materials`, `GET /areas` | Any member | |
+| `GET /materials`, `GET /areas` | Any member | Only an engineer sees `fees`, `price` and `stock_m3` |
+| `GET` or `PUT /haul-rate` | Engineer | `per_m3_km`, the cost of carrying a loose m³ one kilometre, from 0.01 to 100. It's null until it's set |
 | `POST /loads` | Hauler | `ticket`, `from_area_id`, `to_area_id`, `loose_m3`, `left_at`, `arrived_at` |
 | `GET /loads?area_id=&ticket=`, `POST /loads/:id/void` | Engineer, or a hauler for their own | To correct a load, void it and enter it again |
 | `POST /surveys` | Surveyor | `area_id`, `flown_at`, `volume_m3` |
@@ -56,15 +57,15 @@ Send a bearer token. The admin adds accounts (`POST /accounts`), lists each one'
 | `GET /factors` | Engineer | Each material's estimated and fitted factors, and the loose volume that they were learned from |
 | `GET /progress` | Engineer | Each area's latest survey, its volume now, and what remains |
 | `GET /areas/:id/periods` | Engineer | The loads between each survey and the next, beside the change that was surveyed |
-| `GET /forecast` | Engineer | `outcome`, suggested `hauls`, `to_dispose`, `to_buy` and `warnings` |
+| `GET /forecast` | Engineer | `outcome`, suggested `hauls`, `to_dispose`, `to_buy` and `warnings`, and with a rate, their costs |
 
 | `kind` | Fields | A survey gives |
 |-|-|-|
 | `excavation` | `material_id`, `design_m3` (bank) | All that has been dug so far, in bank volume |
 | `stockpile` | `material_id` | What's in the pile, in loose volume |
 | `fill` (an embankment) | `forbids` (soil types), `design_m3` (compacted) | All that has been placed so far, in compacted volume |
-| `supplier` | `material_id` | Not surveyed |
-| `tip` | None | Not surveyed |
+| `supplier` | `material_id`, and optionally `price` and `stock_m3` | Not surveyed |
+| `tip` | Optionally `forbids`, and `fees` by soil type | Not surveyed |
 
 The soil types are `topsoil`, `peat`, `clay`, `silt`, `sand`, `gravel`, `rock` and `contaminated`. An `outcome` is `balanced`, `surplus`, `shortfall`, or `surplus_and_shortfall` when the spare soil is forbidden where it's needed.
 
@@ -75,9 +76,49 @@ Lists other than reports take `limit`, and `after` from the last page's `next`. 
 | `code` | What was refused |
 |-|-|
 | `name_taken` | Adding or renaming an area or a material, with a name that's in use |
-| `forbidden_soil` | A load that its fill forbids, or a change to a fill's `forbids` or a material's type that would forbid a live load |
+| `forbidden_soil` | A load that its fill or tip forbids, or a change to an area's `forbids` or a material's type that would forbid a live load |
 | `area_in_use` | Deleting an area that has a load or a survey, even a voided one |
 | `unknown_account` | Giving a job to an account that doesn't exist, or opening a site for one |
+
+## Pricing the plan
+Fees and prices are for a loose m³, from 0 to 10,000. They and the rate have two decimals at most. A tip can't have a fee for a type that it forbids. `stock_m3` is all the loose volume that a supplier will sell the site, including its live loads so far, and there's no limit if it's left out. None of this changes the forecast until the site has a rate. To go on with the site above:
+
+```sh
+call $engineer POST /sites/1/materials '{"name":"Sand","soil_type":"sand"}'
+call $engineer POST /sites/1/areas '{"name":"Drain","kind":"fill","x":0,"y":1000,"forbids":["clay"],"design_m3":600}'
+call $engineer POST /sites/1/areas '{"name":"Quarry","kind":"tip","x":0,"y":4000,"fees":{"clay":8}}'
+call $engineer POST /sites/1/areas '{"name":"Pit","kind":"supplier","x":0,"y":3000,"material_id":2,"price":10,"stock_m3":560}'
+call $engineer PUT /sites/1/haul-rate '{"per_m3_km":0.5}'
+call $engineer GET /sites/1/forecast
+```
+
+```json
+{
+  "outcome": "surplus_and_shortfall", "surplus_loose_m3": 698, "shortfall_compacted_m3": 600,
+  "hauls": [
+    {"from_area_id": 1, "to_area_id": 2, "material_id": 1, "loose_m3": 11002, "compacted_m3": 8040, "distance_m": 500, "cost": 2751}
+  ],
+  "to_dispose": [
+    {"area_id": 1, "material_id": 1, "loose_m3": 698, "tip_id": 4, "distance_m": 4000, "cost": 6980}
+  ],
+  "to_buy": [
+    {"area_id": 3, "compacted_m3": 600, "choices": [{"material_id": 2, "loose_m3": 730}],
+     "orders": [{"supplier_id": 5, "loose_m3": 560, "compacted_m3": 460, "distance_m": 2000, "cost": 6160}],
+     "unsourced_m3": 140}
+  ],
+  "cost": 15891, "complete": false, "warnings": []
+}
+```
+
+Spare soil may go to a tip that has a fee for its type, and a fill may order from suppliers that have a price and whose soil it allows. Hauls, tips and orders are chosen together, by these aims in order:
+
+1. Place as much of the site's own soil as the fills allow, whatever it costs.
+2. Leave the least compacted volume with no tip or no supplier.
+3. Cost the least.
+
+A line's `cost` is `loose_m3` × (its fee or price, if any, + the rate × `distance_m` / 1,000), rounded with halves up. Soil with no tip has a null `tip_id`, `distance_m` and `cost`, and what a fill's `orders` don't cover is its `unsourced_m3`. Either makes `complete` false, and isn't in the total `cost`.
+
+**How near it is to the cheapest.** Plans are compared in whole compacted cubic metres and whole metres of distance, before their lines are rounded. The first two aims are met exactly. For each compacted m³ that it moves, the plan costs more than the cheapest by at most a four-billionth of what one costs on the dearest trip that it could have chosen. If that trip costs 400 a compacted m³, a plan that moves 1,000,000 m³ is within 0.1 of the cheapest. At the highest prices and the longest distances, it's within 0.0024 for each m³. Rounding then moves each line's `cost` by up to about the cost of half a loose m³, and another 0.5, so a different plan could show a total that's lower by both plans' rounding. The bound follows from the method, and is tested, not proved.
 
 ## When the forecast is in doubt
 The records can't show which of them is wrong, so a warning changes no figure. Look into each of the forecast's `warnings` before you book a tip or buy soil.
@@ -91,13 +132,13 @@ The records can't show which of them is wrong, so a warning changes no figure. L
 Smaller errors pass unwarned. So does a wrong baseline, or an error in an earlier period, unless it sets off one of these. An empty list doesn't mean that the records are right.
 
 ## How it estimates
-Excavation surveys give each material's swell, and fill surveys then give its compaction, by least squares, so a fill can mix materials. A period that no soil could explain is left out, unless the periods around it make up for it. An area's volume now is its latest survey plus the loads since, converted by the fitted factors. The suggested hauls place as much soil as the fills allow, with the least loose volume times straight-line distance. NOTES.md has the finer rules.
+Excavation surveys give each material's swell, and fill surveys then give its compaction, by least squares, so a fill can mix materials. A period that no soil could explain is left out, unless the periods around it make up for it. An area's volume now is its latest survey plus the loads since, converted by the fitted factors. Without a rate, the suggested hauls place as much soil as the fills allow, with the least loose volume times straight-line distance. NOTES.md has the finer rules.
 
-A site can have 50 materials, 500 areas, 100,000 surveys and 1,000,000 loads, counting voided ones. At that size one report took about 1.5 s, and the server under 200 MB (slow/full_site.sh). Twenty at once took 1.5 GB, and held up loads for 2 to 7 s. After restoring or upgrading the database, run `analyze`, or such a site's reports can time out until Postgres has its statistics again.
+A site can have 50 materials, 500 areas, 100,000 surveys and 1,000,000 loads, counting voided ones. At that size one report took about 1.5 s, and the server under 200 MB (slow/full_site.sh). Twenty at once took 1.5 GB, and held up loads for 2 to 7 s. Pricing a plan for 500 areas took under 0.2 s (test/priced_site.py). After restoring or upgrading the database, run `analyze`, or such a site's reports can time out until Postgres has its statistics again.
 
 ## What's proved, and what's tested
 **Proved,** of the arithmetic in src/earth/:
-- A trip is allowed exactly when it goes from an excavation, a stockpile or a supplier to a tip, to a fill that doesn't forbid its type, or to another stockpile of the same material. The totals can count any such trip.
+- A trip is allowed exactly when it goes from an excavation, a stockpile or a supplier to a fill or a tip that doesn't forbid its type, or to another stockpile of the same material. The totals can count any such trip.
 - A load is added to exactly one survey period at its source, by when it left, and one at its destination, by when it arrived.
 - Every load adds to the hauling, and only one from an excavation adds to the excavation. A stop at a stockpile changes no other total. What was dug or bought equals what was stockpiled, placed or disposed of. Which of those three a load goes under is only tested.
 - Each conversion between bank, loose and compacted volume is right to the nearest 0.01 m³, and converting back gives what you started with, to within 0.02 m³.
@@ -105,20 +146,25 @@ A site can have 50 materials, 500 areas, 100,000 surveys and 1,000,000 loads, co
 - An excavation's period, or several that are joined, is believed exactly when it implies a swell of 0.9 to 2.
 - In the forecast, each haul and disposal names a real source and that source's own material. Each purchase names a real fill, and offers just the materials which that fill allows, each in the amount that would finish it.
 - What a source has left is hauled or disposed of, and what a fill lacks is hauled or bought. That's exact in whole compacted cubic metres, and each loose volume is converted from those and rounded. The outcome and the two totals agree with the lists.
+- With a rate, each line's cost follows from the loose volume and the distance that it shows, and `cost` and `complete` agree with the lines. Without one, the forecast has no priced field.
+- Spare soil is sent to a real tip that allows its type and has a fee for it, and has none only if there's no such tip. Each order is from a real supplier, at its price. A fill's orders and `unsourced_m3` add up to what it must buy.
 - Every area and material that meets a warning's rule is listed once for it, with the right figures, and no other is.
 
 The proofs start from the areas, loads, surveys and factors that they're given, and stop at the record that's sent as JSON. They say that an answer is right, and not that a report always gets one.
 
 **Proved,** of signing in: a caller is taken for the admin only if their token has matched `ADMIN_TOKEN`, whatever the database holds. That the right tokens do work is only tested.
 
-**Checked on every call:** a plan has no forbidden haul, overdraws no source, overfills no fill, and buys for no fill while disposing of soil that it would take. It's proved that a forecast made from such a plan has none of those faults either.
+**Checked on every call:** a plan has no forbidden haul, overdraws no source, overfills no fill, and buys for no fill while disposing of soil that it would take. No order is for soil that its fill forbids, or for more than the fill lacks, and a supplier's orders don't exceed what it has left, in compacted volume. It's proved that a forecast made from such a plan has none of those faults either.
 
-**Checked by the database,** whichever route or program writes: each live load's trip is one that's allowed above, even after its areas or its material are revised, and a hauler has no ticket twice.
+**Checked by the database,** whichever route or program writes: each live load's trip is one that's allowed above, even after its areas or its material are revised, a hauler has no ticket twice, and a tip has no fee for a type that it forbids.
 
 **Only tested:**
 - The fit: against simulated seasons with known factors, rough or mistyped surveys and lost tickets, and that no nearby factors within the limits have less error. Also which periods it joins, and which of a fill's it believes.
 - That the hauls place as much soil as any plan could, and are the cheapest that do (against every plan for small sites). Also their distances.
-- The order of the warnings.
+- That a priced plan meets its three aims (against every plan for small sites), including that each tip is the cheapest and that no usable supplier is passed over. Also that the same records give the same plan.
+- That prices change no warning and no other report.
+- The order of the warnings and of a fill's orders.
 - Reading the rows that feed all of this, and copying the results into the other reports. A report shows its site at one moment, even while loads and surveys are being entered and voided.
 - The routes, who may do what, the codes of their refusals, and races between callers and between copies of the server.
+- That no reply tells a hauler or a surveyor a site's prices, stocks or rate.
 - That no reply tells a hauler what a rival carried or a surveyor measured, or a surveyor what was carried. Ids are consecutive across all sites, so their gaps do show how many entries others have made.
