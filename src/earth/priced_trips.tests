@@ -1,4 +1,3 @@
-import arrays
 import random
 import ./layout { Coordinate, Soil }
 import ./market { Supplier }
@@ -187,34 +186,38 @@ fn fee(edit rng: random.Rng) -> Digit? {
   if coin(edit rng) { digit(edit rng) } else { none }
 }
 
+fn any_cut(edit rng: random.Rng) -> Cut {
+  Cut { amount: few(edit rng), at: digit(edit rng), is_clay: coin(edit rng) }
+}
+
+fn any_pit(edit rng: random.Rng) -> Pit {
+  stock: Few? = if rng.below(4) == 0 { none } else { few(edit rng) }
+  Pit { stock, at: digit(edit rng), is_clay: coin(edit rng), price: digit(edit rng) }
+}
+
+fn any_bank(edit rng: random.Rng) -> Bank {
+  Bank {
+    amount: few(edit rng),
+    at: digit(edit rng),
+    takes_clay: rng.below(4) > 0,
+    takes_sand: rng.below(4) > 0,
+  }
+}
+
+fn any_dump(edit rng: random.Rng) -> Dump {
+  Dump { at: digit(edit rng), clay_fee: fee(edit rng), sand_fee: fee(edit rng) }
+}
+
 // Generated sites are mostly sparse, so their aims seldom pull against each other.
 test "nor on sites whose every figure is drawn evenly" {
   set_time_limit(120s)
   var rng = random.new(1), none_yet = List<Int>()
   for _ in 0..1000 {
     site = SmallSite {
-      cuts: arrays.map([0; 3], _ => Cut {
-        amount: few(edit rng),
-        at: digit(edit rng),
-        is_clay: coin(edit rng),
-      }),
-      pits: arrays.map([0; 2], _ => Pit {
-        stock: if rng.below(4) == 0 { none } else { few(edit rng) },
-        at: digit(edit rng),
-        is_clay: coin(edit rng),
-        price: digit(edit rng),
-      }),
-      banks: arrays.map([0; 3], _ => Bank {
-        amount: few(edit rng),
-        at: digit(edit rng),
-        takes_clay: rng.below(4) > 0,
-        takes_sand: rng.below(4) > 0,
-      }),
-      dumps: arrays.map([0; 2], _ => Dump {
-        at: digit(edit rng),
-        clay_fee: fee(edit rng),
-        sand_fee: fee(edit rng),
-      }),
+      cuts: [any_cut(edit rng), any_cut(edit rng), any_cut(edit rng)],
+      pits: [any_pit(edit rng), any_pit(edit rng)],
+      banks: [any_bank(edit rng), any_bank(edit rng), any_bank(edit rng)],
+      dumps: [any_dump(edit rng), any_dump(edit rng)],
     }
 
     expect (site, score(site, planned_amounts(site))) == (site, best(site, edit none_yet))
