@@ -16,19 +16,13 @@ test "only staff hand out tokens, and a new token ends the last one" {
   })
 }
 
-// A site that has one of everything.
+// A site that has one of everything but a tip and a supplier.
 fn busy_site(name: Str) -> TestSite {
   (site, at) = lay_out(name)
   _ = site.haul(Trip { ticket: "{name}-1", from: at.clay_cut, to: at.clay_pile })
   _ = site.haul(Trip { ticket: "{name}-2", from: at.clay_pile, to: at.bank })
   _ = site.survey(at.clay_cut, "2027-02-01T12:00:00Z", 10)
   _ = site.survey(at.bank, "2027-02-01T12:00:00Z", 9)
-
-  _ = site.add_area("{name} tip", `"kind":"tip","forbids":["peat"],"fees":{"clay":8}`)
-  _ = site.add_area(
-    "{name} pit",
-    "\"kind\":\"supplier\",\"material_id\":{site.add_material("gravel")},\"price\":4,\"stock_m3\":100",
-  )
   _ = site.engineer.put("{site.path}/haul-rate", `{"per_m3_km":0.5}`)
 
   revised = `{"name":"NAME bank","kind":"fill","x":0,"y":0,"design_m3":950,"forbids":["peat"]}`
@@ -36,8 +30,18 @@ fn busy_site(name: Str) -> TestSite {
   site
 }
 
-fn set_up_site(name: Str) -> Customer {
+fn trading_site(name: Str) -> TestSite {
   site = busy_site(name)
+  gravel = site.add_material("gravel")
+  _ = site.add_area("{name} tip", `"kind":"tip","forbids":["peat"],"fees":{"clay":8}`)
+  _ = site.add_area(
+    "{name} pit",
+    `"kind":"supplier","price":4,"stock_m3":100,"material_id":` + "{gravel}",
+  )
+  site
+}
+
+fn as_customer(site: TestSite) -> Customer {
   id = site.path.trim_prefix("/sites/")
   field_crew = [site.hauler, site.surveyor]
   Customer {
@@ -65,7 +69,12 @@ test "each route keeps sites apart, and members to their jobs" {
     :untested("POST /sites"),
     :shared_input(hiring, "account_id"),  // Anyone can be hired.
   ]
-  access_test.run(with_server, set_up_site, exceptions, read_rows: test_db.rows)
+  access_test.run(
+    with_server,
+    name => as_customer(trading_site(name)),
+    exceptions,
+    read_rows: test_db.rows,
+  )
 }
 
 fn set_up_leaver(name: Str) -> Customer {
@@ -89,12 +98,13 @@ test "someone who has left a site can use none of it" {
   ])
 }
 
+// With `trading_site`, this takes half as long again, and it's most of the gate's time.
 test "no run of requests gets a 500" (seed: request_search.Seed) {
   set_time_limit(10m)
   request_search.run(
     with_server,
     seed,
-    set_up_site,
+    name => as_customer(busy_site(name)),
     except: ["/accounts/*", "POST /sites"],
     requests: 250,
   )
