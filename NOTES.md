@@ -1,7 +1,7 @@
 # Notes
 
 ## Open questions
-None.
+- Should a hauler see what their own loads cost? The ticket "Show what each load cost" puts `cost` on a load wherever it's shown, but a hauler could work out the rate, a price or a fee from it, which rule 14 forbids. So only engineers get `cost`, and haulers get just `distance_m`.
 
 ## Rules that must always hold
 1. No soil is recorded into, or suggested for, a fill or a tip that forbids its type, even by way of a stockpile.
@@ -17,8 +17,10 @@ None.
 11. Warnings change no figure in any report.
 12. Only the present `ADMIN_TOKEN` signs in as the admin.
 13. In compacted volume, a fill's orders and `unsourced_m3` add up to what it must buy, and a supplier's orders never exceed what it has left.
-14. Only a site's engineers see its prices, stocks and rate.
+14. Only a site's engineers see its prices, stocks and rate, or a load's `cost`, which would give them away.
 15. Prices change no warning, and no report but the forecast.
+16. Any `cost` that a load shows follows from its `loose_m3`, its `distance_m` and the present prices.
+17. A load and a line of the forecast between the same two areas show the same `distance_m`.
 
 ## Other rules
 - An engineer can't change or remove their own membership, so a site always has one. The admin sees a site only as a member of it.
@@ -43,7 +45,8 @@ None.
 - The engineer's estimate of a factor counts as much as 200 bank m³ of measurements.
 - The forecast assumes that every excavation is dug to its design and every stockpile is cleared. It's in whole cubic metres, each rounded by itself, and suggests hauls only to fills.
 - A rate can be changed, but not taken away. A `PUT` of an area replaces all of it, so a tip's `forbids` or `fees`, or a supplier's `price` or `stock_m3`, is removed if it's left out.
-- A write that's repeated with its `idempotency-key` gets its first reply, even if its engineer has since been given another job. That shows only the prices or the rate that the request itself has.
+- A write that's repeated with its `idempotency-key` gets its first reply, even if its engineer has since been given another job. That shows only the prices or the rate that the request itself has. A repeated load's reply has the `distance_m` that it had then, even if an area has since been moved.
+- A load from a supplier straight to a tip costs both the price and the fee, and its `cost` is null if either is missing. Until the site has a rate, even a voided load has no `cost`.
 - A supplier's live loads count against its stock wherever they went, and even if they're from before the stock was entered.
 - Trips are compared by the whole metres that their lines show. A source's spare soil all goes to one tip, which is the one with the lowest id if several cost the same.
 - Each order's loose volume is rounded by itself, so a supplier's orders can add up to a little more loose volume than it has left, by about half a cubic metre each.
