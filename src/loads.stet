@@ -1,5 +1,6 @@
 // Haulers record truckloads. A wrong one is voided and entered again, so the record of it stays.
 import error
+import format { Flat }
 import json { Json }
 import sql { Row }
 import server/db { Page, Tx }
@@ -9,7 +10,7 @@ import server/row_ids { Id }
 import server/verbs { Verbs }
 import ./access { Loads, Member }
 import ./areas
-import ./earth/layout { Refusal }
+import ./earth/layout { Area, Refusal }
 import ./earth/soil { LoadVolume }
 import ./inputs { Paging }
 
@@ -35,7 +36,7 @@ data NewLoad is Json, Row {
   arrived_at: Moment,
 }
 
-data LoadView is Json, Row {
+data StoredLoad is Json, Row {
   id: Id<Loads>,
   hauler_id: Int,
   ticket: Text,
@@ -47,6 +48,13 @@ data LoadView is Json, Row {
   voided_at: Moment?,
 }
 
+// What's added to the stored load goes by its areas as they are now.
+data LoadView is Json { load: Flat<StoredLoad>, distance_m: Int }
+
+fn StoredLoad.view(self, from: Area, to: Area) -> LoadView {
+  LoadView { load: Flat(self), distance_m: layout.whole_distance(from, to) }
+}
+
 data Filter is http.Query { area_id: Int? = none, ticket: Text? = none }
 
 fn list_loads(member: Member, edit tx: Tx, filter: Filter, paging: Paging) -> Page<LoadView> {
@@ -56,7 +64,10 @@ fn list_loads(member: Member, edit tx: Tx, filter: Filter, paging: Paging) -> Pa
   }
 
   if filter.ticket is some(ticket) { rows = rows.where("lower(ticket) = lower({ticket})") }
-  tx.page<LoadView>(rows, "id", paging.page())
+  page = tx.page<StoredLoad>(rows, "id", paging.page())
+  by_id = Map.of(areas.all(edit tx, member), area => (area.id, area))
+  items = page.items.map(load => load.view(by_id[load.from_area_id], by_id[load.to_area_id]))
+  Page { items, next: page.next }
 }
 
 table explanation(refusal: Refusal) -> Literal {
@@ -90,11 +101,12 @@ fn add_load(member: Member, edit tx: Tx, new: NewLoad) -> Created<LoadView> {
     fail error.conflict("A site can have {max_loads} loads.", code: "site_full")
   }
 
-  Created(row.required(tx.execute_one<LoadView>("""
+  added = row.required(tx.execute_one<StoredLoad>("""
     insert into {loads} (ticket, from_area_id, to_area_id, loose_m3, left_at, arrived_at)
     values ({new.ticket}, {new.from_area_id}, {new.to_area_id}, {new.loose_m3}, {new.left_at}, {new.arrived_at})
     returning *
-    """)))
+    """))
+  Created(added.view(from, to))
 }
 
 fn void_load(member: Member, edit tx: Tx, id: Int) { tx.must_change(access.void_load(member, id)) }
