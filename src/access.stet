@@ -190,7 +190,8 @@ pub Areas is row_ids.Table {
 
 pub fn areas(member: Member) -> sql.Rows<Areas> { Areas.readable(member.site) }
 
-// An area's `fees`, `price` and `stock_m3` have to be left out of what anyone else is sent.
+// An area's `fees`, `price` and `stock_m3`, and a load's `cost`, have to be left out of what anyone
+// else is sent.
 pub fn sees_prices(member: Member) -> Bool { member.job is :engineer }
 
 pub fn areas_to_change(member: Member) -> sql.Writable<Areas> {

@@ -11,7 +11,10 @@ import server/verbs { Verbs }
 import ./access { Loads, Member }
 import ./areas
 import ./earth/layout { Area, Refusal }
+import ./earth/load_cost { Cost }
+import ./earth/prices { Rate }
 import ./earth/soil { LoadVolume }
+import ./haul_rate
 import ./inputs { Paging }
 
 const max_loads = 1_000_000
@@ -48,11 +51,13 @@ data StoredLoad is Json, Row {
   voided_at: Moment?,
 }
 
-// What's added to the stored load goes by its areas as they are now.
-data LoadView is Json { load: Flat<StoredLoad>, distance_m: Int }
+// What's added to the stored load goes by its areas and the prices as they are now.
+data LoadView is Json { load: Flat<StoredLoad>, distance_m: Int, cost: Cost?? = none }
 
-fn StoredLoad.view(self, from: Area, to: Area) -> LoadView {
-  LoadView { load: Flat(self), distance_m: layout.whole_distance(from, to) }
+// With no `rate`, the cost is left out.
+fn StoredLoad.view(self, from: Area, to: Area, rate: Rate?) -> LoadView {
+  figures = load_cost.figures(@loose_m3, from, to, is_voided: @voided_at is not none, rate)
+  LoadView { load: Flat(self), distance_m: figures.distance_m, cost: figures.cost }
 }
 
 data Filter is http.Query { area_id: Int? = none, ticket: Text? = none }
@@ -66,7 +71,8 @@ fn list_loads(member: Member, edit tx: Tx, filter: Filter, paging: Paging) -> Pa
   if filter.ticket is some(ticket) { rows = rows.where("lower(ticket) = lower({ticket})") }
   page = tx.page<StoredLoad>(rows, "id", paging.page())
   by_id = Map.of(areas.all(edit tx, member), area => (area.id, area))
-  items = page.items.map(load => load.view(by_id[load.from_area_id], by_id[load.to_area_id]))
+  rate = if access.sees_prices(member) { haul_rate.find(edit tx, member) } else { none }
+  items = page.items.map(load => load.view(by_id[load.from_area_id], by_id[load.to_area_id], rate))
   Page { items, next: page.next }
 }
 
@@ -106,7 +112,7 @@ fn add_load(member: Member, edit tx: Tx, new: NewLoad) -> Created<LoadView> {
     values ({new.ticket}, {new.from_area_id}, {new.to_area_id}, {new.loose_m3}, {new.left_at}, {new.arrived_at})
     returning *
     """))
-  Created(added.view(from, to))
+  Created(added.view(from, to, rate: none))  // This is a hauler, who doesn't see prices.
 }
 
 fn void_load(member: Member, edit tx: Tx, id: Int) { tx.must_change(access.void_load(member, id)) }
