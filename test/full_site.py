@@ -89,6 +89,14 @@ with running() as server:
     for path in ["/loads", "/loads?area_id=500", "/loads?ticket=t4999", "/surveys", "/areas"]:
         assert timed(engineer, "GET", path)["items"]
 
+    # The largest pages. A load of 12 m3 costs 0.6 of a cent for each metre.
+    first = timed(engineer, "GET", "/loads?limit=500")
+    second = timed(engineer, "GET", "/loads?limit=500&after=" + first["next"])
+    for load in first["items"] + second["items"]:
+        assert load["cost"] == (6 * load["distance_m"] + 5) // 10 / 100, load
+    uncosted = [{name: load[name] for name in load if name != "cost"} for load in first["items"]]
+    assert timed(hauler, "GET", "/loads?limit=500")["items"] == uncosted and len(uncosted) == 500
+
     bank = {**fill, "name": "Bank", "x": 0, "y": 0}
     timed(engineer, "PUT", "/areas/500", bank)
     assert timed(engineer, "PUT", "/areas/500", {**bank, "forbids": ["clay"]}, 409)["code"] == "forbidden_soil"

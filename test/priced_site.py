@@ -1,7 +1,8 @@
 #!/usr/bin/env python3
 """Asks for the priced forecast of sites with 500 areas, in the shapes that are hardest to plan.
 
-Each reply is checked as the engineer would check it, from the figures that it shows.
+Each reply is checked as the engineer would check it, from the figures that it shows. So are the
+loads that are then sent along its lines.
 """
 import math
 import random
@@ -12,7 +13,7 @@ from fractions import Fraction
 from service import ADMIN, running
 
 TYPES = ["topsoil", "peat", "clay", "silt", "sand", "gravel", "rock", "contaminated"]
-rng = random.Random(1)
+rng, load_rng = random.Random(1), random.Random(2)
 
 
 def scattered(kind):
@@ -85,8 +86,26 @@ def check(forecast, areas, materials, rate):
     assert forecast["complete"] == (tipped == forecast["to_dispose"] and unsourced == 0)
 
 
+def trips_of(forecast):
+    """Each line's source, destination and distance."""
+    trips = [(haul["from_area_id"], haul["to_area_id"], haul["distance_m"]) for haul in forecast["hauls"]]
+    trips += [(line["area_id"], line["tip_id"], line["distance_m"]) for line in forecast["to_dispose"] if line["tip_id"]]
+    for purchase in forecast["to_buy"]:
+        trips += [(order["supplier_id"], purchase["area_id"], order["distance_m"]) for order in purchase["orders"]]
+    return trips
+
+
+def check_load(load, areas, materials, rate):
+    source, destination = areas[load["from_area_id"]], areas[load["to_area_id"]]
+    soil_type = materials[source["material_id"]]["soil_type"]
+    charges = [source.get("price", 0), destination["fees"][soil_type] if "fees" in destination else 0]
+    per_m3 = Fraction(rate) * load["distance_m"] / 1000 + sum(Fraction(str(each)) for each in charges)
+    cents = math.floor(100 * Fraction(str(load["loose_m3"])) * per_m3 + Fraction(1, 2))
+    assert Fraction(str(load["cost"])) == Fraction(cents, 100), load
+
+
 with running() as server:
-    engineer, _, _ = server.open_site()
+    engineer, hauler, _ = server.open_site()
     for counts, place, most_m3, dearest, rate in SHAPES:
         site = "/sites/%d" % server.ok(ADMIN, "POST", "/sites", {"name": "Priced", "engineer_id": 2})["id"]
         materials, areas = {}, {}
@@ -105,3 +124,13 @@ with running() as server:
         print(f"{time.monotonic() - start:6.2f} s  {counts} {place.__name__}", flush=True)
         check(forecast, areas, materials, rate)
         assert server.ok(engineer, "GET", site + "/forecast") == forecast
+
+        server.ok(engineer, "PUT", site + "/members/3", {"job": "hauler"})
+        trips, at = load_rng.sample(trips_of(forecast), 100), "2024-05-01T08:00:00Z"
+        for n, (source, destination, _) in enumerate(trips):
+            load = {"ticket": f"T{n}", "from_area_id": source, "to_area_id": destination, "left_at": at, "arrived_at": at}
+            server.ok(hauler, "POST", site + "/loads", {**load, "loose_m3": load_rng.randrange(1, 100_001) / 100})
+        loads = server.ok(engineer, "GET", site + "/loads?limit=100")["items"]
+        assert [(load["from_area_id"], load["to_area_id"], load["distance_m"]) for load in loads] == trips
+        for load in loads:
+            check_load(load, areas, materials, rate)
