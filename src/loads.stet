@@ -63,6 +63,10 @@ fn StoredLoad.view(self, from: Area, to: Area, rate: Rate?) -> LoadView {
 data Filter is http.Query { area_id: Int? = none, ticket: Text? = none }
 
 fn list_loads(member: Member, edit tx: Tx, filter: Filter, paging: Paging) -> Page<LoadView> {
+  claim if succeeds and not access.sees_prices(member) {
+    every load in result.items { load.cost is none }
+  }
+
   var rows = access.visible_loads(member)
   if filter.area_id is some(id) {
     rows = rows.where("from_area_id = {id} or to_area_id = {id}")
@@ -85,6 +89,9 @@ table explanation(refusal: Refusal) -> Literal {
 }
 
 fn add_load(member: Member, edit tx: Tx, new: NewLoad) -> Created<LoadView> {
+  // Only haulers enter loads, and a cost would tell them the prices.
+  claim if succeeds { result.value.cost is none }
+
   loads = access.own_loads(member)
   inputs.check_past("left_at", new.left_at)
   inputs.check_past("arrived_at", new.arrived_at)
@@ -112,7 +119,7 @@ fn add_load(member: Member, edit tx: Tx, new: NewLoad) -> Created<LoadView> {
     values ({new.ticket}, {new.from_area_id}, {new.to_area_id}, {new.loose_m3}, {new.left_at}, {new.arrived_at})
     returning *
     """))
-  Created(added.view(from, to, rate: none))  // This is a hauler, who doesn't see prices.
+  Created(added.view(from, to, rate: none))
 }
 
 fn void_load(member: Member, edit tx: Tx, id: Int) { tx.must_change(access.void_load(member, id)) }
