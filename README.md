@@ -50,7 +50,7 @@ Send a bearer token. The admin adds accounts (`POST /accounts`), lists each one'
 | `GET /materials`, `GET /areas` | Any member | Only an engineer sees `fees`, `price` and `stock_m3` |
 | `GET` or `PUT /haul-rate` | Engineer | `per_m3_km`, the cost of carrying a loose m³ one kilometre, from 0.01 to 100. It's null until it's set |
 | `POST /loads` | Hauler | `ticket`, `from_area_id`, `to_area_id`, `loose_m3`, `left_at`, `arrived_at` |
-| `GET /loads?area_id=&ticket=`, `POST /loads/:id/void` | Engineer, or a hauler for their own | To correct a load, void it and enter it again |
+| `GET /loads?area_id=&ticket=`, `POST /loads/:id/void` | Engineer, or a hauler for their own | To correct a load, void it and enter it again. Each load shows its `distance_m`, and to an engineer its `cost` |
 | `POST /surveys` | Surveyor | `area_id`, `flown_at`, `volume_m3` |
 | `GET /surveys?area_id=`, `POST /surveys/:id/void` | Engineer or surveyor | A surveyor voids only their own |
 | `GET /totals` | Engineer | Loose volume hauled, excavated, bought, stockpiled, placed and disposed of, by the tickets |
@@ -120,6 +120,17 @@ A line's `cost` is `loose_m3` × (its fee or price, if any, + the rate × `dista
 
 **How near it is to the cheapest.** Plans are compared in whole compacted cubic metres and whole metres of distance, before their lines are rounded. The first two aims are met exactly. For each compacted m³ that it moves, the plan costs more than the cheapest by at most a four-billionth of what one costs on the dearest trip that it could have chosen. If that trip costs 400 a compacted m³, a plan that moves 1,000,000 m³ is within 0.1 of the cheapest. At the highest prices and the longest distances, it's within 0.0024 for each m³. Rounding then moves each line's `cost` by up to about the cost of half a loose m³, and another 0.5, so a different plan could show a total that's lower by both plans' rounding. The bound follows from the method, and is tested, not proved.
 
+## What each load cost
+A load's `distance_m` is the straight line between its two areas, in whole metres, as the forecast gives it. Once the site has a rate, an engineer's list of loads also has each one's `cost`. A hauler never gets that field, since it would give away the prices. To go on with the site above:
+
+```sh
+call $engineer GET '/sites/1/loads?ticket=T1' | jq '.items[0] | .distance_m, .cost'  # 500, 3.25
+```
+
+`cost` is `loose_m3` × (the rate × `distance_m` / 1,000 + the supplier's price, if it came from one, + the tip's fee for its type, if it went to one), rounded to two decimals with halves up. It's null if that price or fee is missing, but not if it's 0. A supplier's stock makes no difference. A voided load keeps its `distance_m`, and always costs 0.
+
+**A new price changes the cost shown for old loads.** No history is kept, so both fields go by the areas, materials, prices and rate as they are now. Check a bill before you enter the prices that follow it.
+
 ## When the forecast is in doubt
 The records can't show which of them is wrong, so a warning changes no figure. Look into each of the forecast's `warnings` before you book a tip or buy soil.
 
@@ -134,7 +145,7 @@ Smaller errors pass unwarned. So does a wrong baseline, or an error in an earlie
 ## How it estimates
 Excavation surveys give each material's swell, and fill surveys then give its compaction, by least squares, so a fill can mix materials. A period that no soil could explain is left out, unless the periods around it make up for it. An area's volume now is its latest survey plus the loads since, converted by the fitted factors. Without a rate, the suggested hauls place as much soil as the fills allow, with the least loose volume times straight-line distance. NOTES.md has the finer rules.
 
-A site can have 50 materials, 500 areas, 100,000 surveys and 1,000,000 loads, counting voided ones. At that size one report took about 1.5 s, and the server under 200 MB (slow/full_site.sh). Twenty at once took 1.5 GB, and held up loads for 2 to 7 s. Pricing a plan for 500 areas took under 0.2 s (test/priced_site.py). After restoring or upgrading the database, run `analyze`, or such a site's reports can time out until Postgres has its statistics again.
+A site can have 50 materials, 500 areas, 100,000 surveys and 1,000,000 loads, counting voided ones. At that size one report took about 1.5 s, and the server under 200 MB (slow/full_site.sh). Twenty at once took 1.5 GB, and held up loads for 2 to 7 s. A page of 500 loads with their costs took about 0.01 s, and finding one by its ticket about 0.2 s. Pricing a plan for 500 areas took under 0.2 s (test/priced_site.py). After restoring or upgrading the database, run `analyze`, or such a site's reports can time out until Postgres has its statistics again.
 
 ## What's proved, and what's tested
 **Proved,** of the arithmetic in src/earth/:
@@ -148,11 +159,14 @@ A site can have 50 materials, 500 areas, 100,000 surveys and 1,000,000 loads, co
 - What a source has left is hauled or disposed of, and what a fill lacks is hauled or bought. That's exact in whole compacted cubic metres, and each loose volume is converted from those and rounded. The outcome and the two totals agree with the lists.
 - With a rate, each line's cost follows from the loose volume and the distance that it shows, and `cost` and `complete` agree with the lines. Without one, the forecast has no priced field.
 - Spare soil is sent to a real tip that allows its type and has a fee for it, and has none only if there's no such tip. Each order is from a real supplier, at its price. A fill's orders and `unsourced_m3` add up to what it must buy.
+- With a rate, a live load's `cost` follows from its loose volume, the distance that it shows, and its price and fee, to the nearest 0.01 with halves up. It's null exactly when that price or fee is missing, and is never negative. A voided load's is 0. Without a rate, there's none.
 - Every area and material that meets a warning's rule is listed once for it, with the right figures, and no other is.
 
 The proofs start from the areas, loads, surveys and factors that they're given, and stop at the record that's sent as JSON. They say that an answer is right, and not that a report always gets one.
 
 **Proved,** of signing in: a caller is taken for the admin only if their token has matched `ADMIN_TOKEN`, whatever the database holds. That the right tokens do work is only tested.
+
+**Proved,** of the routes for loads: a new load's reply has no `cost`, and nor does a list for someone who may not see prices. That this means everyone but an engineer is only tested.
 
 **Checked on every call:** a plan has no forbidden haul, overdraws no source, overfills no fill, and buys for no fill while disposing of soil that it would take. No order is for soil that its fill forbids, or for more than the fill lacks, and a supplier's orders don't exceed what it has left, in compacted volume. It's proved that a forecast made from such a plan has none of those faults either.
 
@@ -162,6 +176,7 @@ The proofs start from the areas, loads, surveys and factors that they're given, 
 - The fit: against simulated seasons with known factors, rough or mistyped surveys and lost tickets, and that no nearby factors within the limits have less error. Also which periods it joins, and which of a fill's it believes.
 - That the hauls place as much soil as any plan could, and are the cheapest that do (against every plan for small sites). Also their distances.
 - That a priced plan meets its three aims (against every plan for small sites), including that each tip is the cheapest and that no usable supplier is passed over. Also that the same records give the same plan.
+- A load's `distance_m`, and that the forecast shows the same for its two areas. Also that each load in a list is costed from its own areas and the present prices.
 - That prices change no warning and no other report.
 - The order of the warnings and of a fill's orders.
 - Reading the rows that feed all of this, and copying the results into the other reports. A report shows its site at one moment, even while loads and surveys are being entered and voided.
