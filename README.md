@@ -151,35 +151,42 @@ A site can have 50 materials, 500 areas, 100,000 surveys and 1,000,000 loads, co
 **Proved,** of the arithmetic in src/earth/:
 - A trip is allowed exactly when it goes from an excavation, a stockpile or a supplier to a fill or a tip that doesn't forbid its type, or to another stockpile of the same material. The totals can count any such trip.
 - A load is added to exactly one survey period at its source, by when it left, and one at its destination, by when it arrived.
-- Every load adds to the hauling, and only one from an excavation adds to the excavation. A stop at a stockpile changes no other total. What was dug or bought equals what was stockpiled, placed or disposed of. Which of those three a load goes under is only tested.
+- Every load adds to the hauling, and only one from an excavation adds to the excavation. A stop at a stockpile adds to the hauling alone. What was dug or bought equals what was stockpiled, placed or disposed of. That a load rightly counts as bought, stockpiled, placed or disposed of is only tested.
 - Each conversion between bank, loose and compacted volume is right to the nearest 0.01 m³, and converting back gives what you started with, to within 0.02 m³.
 - An area's volume now is its latest survey plus the loads since, each converted by its own material's factors. What remains is its design less that, or all of a stockpile.
-- An excavation's period, or several that are joined, is believed exactly when it implies a swell of 0.9 to 2.
+- An excavation's loads and surveys are judged possible exactly when they imply a swell of 0.9 to 2. Which periods the fit then learns from is only tested.
 - In the forecast, each haul and disposal names a real source and that source's own material. Each purchase names a real fill, and offers just the materials which that fill allows, each in the amount that would finish it.
-- What a source has left is hauled or disposed of, and what a fill lacks is hauled or bought. That's exact in whole compacted cubic metres, and each loose volume is converted from those and rounded. The outcome and the two totals agree with the lists.
+- What a source has left is hauled or disposed of, and what a fill lacks is hauled or bought. That's exact in whole compacted cubic metres, and each loose volume is converted from those and rounded. The outcome, the surplus and the shortfall agree with the lists.
 - With a rate, each line's cost follows from the loose volume and the distance that it shows, and `cost` and `complete` agree with the lines. Without one, the forecast has no priced field.
-- Spare soil is sent to a real tip that allows its type and has a fee for it, and has none only if there's no such tip. Each order is from a real supplier, at its price. A fill's orders and `unsourced_m3` add up to what it must buy.
+- With a rate, spare soil goes to a real tip that allows its type and has a fee for it, whenever there is one. Each order is from a real supplier, at its price. A fill's orders and `unsourced_m3` add up to what it must buy.
 - With a rate, a live load's `cost` follows from its loose volume, the distance that it shows, and its price and fee, to the nearest 0.01 with halves up. It's null exactly when that price or fee is missing, and is never negative. A voided load's is 0. Without a rate, there's none.
 - Every area and material that meets a warning's rule is listed once for it, with the right figures, and no other is.
 
-The proofs start from the areas, loads, surveys and factors that they're given, and stop at the record that's sent as JSON. They say that an answer is right, and not that a report always gets one.
+These proofs take the records and the fitted factors as given. **The factors themselves aren't proved,** so a forecast can keep every rule above and still be far out. Nor is it proved that a report always gets an answer.
 
-**Proved,** of signing in: a caller is taken for the admin only if their token has matched `ADMIN_TOKEN`, whatever the database holds. That the right tokens do work is only tested.
+**Proved,** of signing in: a caller is taken for the admin only if their token has matched `ADMIN_TOKEN`, whatever the database holds. That the right tokens do work is only tested. So is signing in as staff, which gives the same powers.
 
-**Proved,** of the routes for loads: a new load's reply has no `cost`, and nor does a list for someone who may not see prices. That this means everyone but an engineer is only tested.
+**Proved,** of the routes for loads: a new load's reply has no `cost`, and a list has none unless its caller may see prices. That only engineers may, and that they do get `cost`, is only tested.
 
-**Checked on every call:** a plan has no forbidden haul, overdraws no source, overfills no fill, and buys for no fill while disposing of soil that it would take. No order is for soil that its fill forbids, or for more than the fill lacks, and a supplier's orders don't exceed what it has left, in compacted volume. It's proved that a forecast made from such a plan has none of those faults either.
+**Checked on every call,** so that the forecast fails if its plan would break one of these:
+- No haul or order is of soil that its fill forbids.
+- No source gives more than it has, and no fill gets more than it lacks.
+- Nothing is bought for a fill while soil that it would take is disposed of.
+- A supplier's orders don't exceed what it has left, in compacted volume.
 
-**Checked by the database,** whichever route or program writes: each live load's trip is one that's allowed above, even after its areas or its material are revised, a hauler has no ticket twice, and a tip has no fee for a type that it forbids.
+It's proved that the forecast then shows that plan without breaking any of them.
+
+**Checked by the database,** whichever route or program writes: each live load's trip is one that's allowed above, even after its areas or its material are revised. One hauler's account has no two live loads with the same ticket on a site. A tip has no fee for a type that it forbids.
 
 **Only tested:**
-- The fit: against simulated seasons with known factors, rough or mistyped surveys and lost tickets, and that no nearby factors within the limits have less error. Also which periods it joins, and which of a fill's it believes.
-- That the hauls place as much soil as any plan could, and are the cheapest that do (against every plan for small sites). Also their distances.
+- The fit: against simulated seasons with known factors, rough or mistyped surveys and lost tickets, and that no nearby factors within the limits have less error. Also which periods it joins, and which it leaves out.
+- That the hauls place as much soil as any plan could, and are the cheapest that do (against every plan for small sites).
 - That a priced plan meets its three aims (against every plan for small sites), including that each tip is the cheapest and that no usable supplier is passed over. Also that the same records give the same plan.
-- A load's `distance_m`, and that the forecast shows the same for its two areas. Also that each load in a list is costed from its own areas and the present prices.
+- Every `distance_m`, and that a load and the forecast show the same one for the same two areas.
+- That each load in a list is costed from its own record, its own areas and the present prices.
 - That prices change no warning and no other report.
 - The order of the warnings and of a fill's orders.
-- Reading the rows that feed all of this, and copying the results into the other reports. A report shows its site at one moment, even while loads and surveys are being entered and voided.
+- Reading the records from the database, leaving voided ones out of the reports, and copying the results into each reply. Also that a report shows its site at one moment, even while loads and surveys are being entered and voided.
 - The routes, who may do what, the codes of their refusals, and races between callers and between copies of the server.
 - That no reply tells a hauler or a surveyor a site's prices, stocks or rate.
 - That no reply tells a hauler what a rival carried or a surveyor measured, or a surveyor what was carried. Ids are consecutive across all sites, so their gaps do show how many entries others have made.
