@@ -96,12 +96,14 @@ pub const ramp = 2
 pub const pile = 3
 
 // The clay Till from the excavation Hill would just finish the fill Ramp. Pile is for Till.
-pub fn balanced_site() -> TestSite {
+pub fn balanced_site() -> TestSite { site_with_designs(hill_m3: 10_000, ramp_m3: 9000) }
+
+pub fn site_with_designs(hill_m3: Int, ramp_m3: Int) -> TestSite {
   site = open_site()
   _ = site.engineer.post("{site.path}/materials", `{"name":"Till","soil_type":"clay"}`)
   ids = [
-    site.add_area("Hill", `"kind":"excavation","material_id":1,"design_m3":10000`),
-    site.add_area("Ramp", `"kind":"fill","forbids":["peat"],"design_m3":9000`),
+    site.add_area("Hill", `"kind":"excavation","material_id":1,"design_m3":` + "{hill_m3}"),
+    site.add_area("Ramp", `"kind":"fill","forbids":["peat"],"design_m3":` + "{ramp_m3}"),
     site.add_area("Pile", `"kind":"stockpile","material_id":1`),
   ]
   expect ids == [hill, ramp, pile]
@@ -133,4 +135,35 @@ pub fn survey_body(area_id: Int, flown_at: Str, volume: Volume) -> Text {
 
 pub fn TestSite.survey(self, area_id: Int, flown_at: Str, volume: Volume) -> Reply {
   @surveyor.post("{@path}/surveys", survey_body(area_id, flown_at, volume))
+}
+
+// A day's work, in loads of 1,000 m3 or less. Days are counted from the start of February.
+pub fn TestSite.haul_on(self, day: Int, from: Int, to: Int, loose: Int) {
+  at = "2027-02-{(day + 1).zero_pad(2)}T08:00:00Z"
+  for done in 0..loose by 1000 {
+    trip = Trip {
+      ticket: "{day}-{from}-{done}-of-{loose}",
+      from,
+      to,
+      loose: Volume(min(loose - done, 1000)),
+      left_at: at,
+      arrived_at: at,
+    }
+
+    expect @haul(trip).status() == 201
+  }
+}
+
+// It's flown after that day's work. Returns the survey's id.
+pub fn TestSite.survey_on(self, day: Int, area_id: Int, volume: Int) -> Int {
+  @survey(area_id, "2027-02-{(day + 1).zero_pad(2)}T18:00:00Z", Volume(volume)).int_at("id")
+}
+
+// Each period is a day, with the loose volume from Hill and then Ramp's survey. Returns the
+// surveys' ids.
+pub fn TestSite.build_ramp(self, periods: [(Int, Int)]) -> List<Int> {
+  List.filled_by(periods.size, day => {
+    @haul_on(day, hill, ramp, periods[day].0)
+    @survey_on(day, ramp, periods[day].1)
+  })
 }
