@@ -1,0 +1,98 @@
+// Draws an area's season with exact records, makes some of them wrong, and looks at which periods
+// the fit uses. A period has from 1 to 90,000 m3, and an estimate is anywhere within the limits.
+import random { Rng }
+import ./calibration
+import ./layout { Area, AreaVolume }
+import ./samples { book_of, clay, cut, fill, hour }
+import ./soil { Factor, Factors, Volume }
+
+// A period's loose volume, by material id. It's empty for a pause.
+type Work = Map<Int, Int>
+
+// Survey n ends period n.
+data Season { area: Area, estimates: Map<Int, Factors>, periods: List<Work>, surveys: List<Volume> }
+
+fn any_size(edit rng: Rng) -> Int { rng.between(1, 9) * Int(10).pow(rng.below(5)) }
+
+fn any_work(edit rng: Rng, materials: [Int]) -> Work {
+  var work = Work()
+  for id in materials {
+    if rng.chance(0.7) { work[id] = any_size(edit rng) }
+  }
+
+  work
+}
+
+// Each material has three periods to itself, besides `spare` periods in a row, the first of which
+// is also returned. The season starts with a load, so it has no baseline.
+fn draw_season(edit rng: Rng, area: Area, materials: [Int], spare: Size) -> (Season, Int) {
+  var periods = List<Work>()
+  for id in materials {
+    for _ in 0..3 { periods.push(Map.of_pairs([(id, any_size(edit rng))])) }
+  }
+
+  for _ in 0..rng.below(5) { periods.push(any_work(edit rng, materials)) }
+  rng.shuffle(edit periods)
+  at = rng.between(0, periods.size)
+  for _ in 0..spare { periods.insert(at, any_work(edit rng, materials)) }
+  if periods[0].is_empty() { periods[0][materials[0]] = any_size(edit rng) }
+
+  // What a loose cubic metre really adds to the surveys. It needn't be one that the fit believes.
+  var growth = Map<Int, Volume>(), estimates = Map<Int, Factors>()
+  for id in materials {
+    growth[id] = Volume.units(rng.between(45, 120))
+    estimates[id] = Factors {
+      swell: Factor.units(rng.between(9000, 20_000)),
+      compaction: Factor.units(rng.between(6000, 15_000)),
+    }
+  }
+
+  changes = periods.map(work => work.map((id, loose) => growth[id] * loose).sum())
+  surveys = List.filled_by(periods.size, end => changes[..=end].sum())
+  (Season { area, estimates, periods, surveys }, at)
+}
+
+// Whether the fit uses each period.
+fn Season.used(self) -> List<Bool> {
+  var book =
+    book_of(@area, List.filled_by(@surveys.size, at => (Int(at), AreaVolume(@surveys[at]))))
+  for at, work in @periods {
+    for id, loose in work {
+      for done in 0..loose by 1000 {
+        load = Volume(min(loose - done, 1000))
+        if @area.purpose is :fill(_, _) {
+          book.arrive(hour(at), id, load)
+        } else {
+          book.depart(hour(at), load)
+        }
+      }
+    }
+  }
+
+  found = calibration.calibrate([book], @estimates)
+  List.filled_by(@periods.size, period => found.has_used(book, period))
+}
+
+fn Season.with_wrong_survey(self, edit rng: Rng, at: Int) -> Season {
+  var season = copy self
+  error = Volume(any_size(edit rng) * if rng.chance(0.5) { 1 } else { -1 })
+  season.surveys[at] = max(season.surveys[at] + error, 0)
+  season
+}
+
+// Each kind of area that the fit learns from, with its materials.
+fn each_area() -> (Area, List<Int>) { each((cut(1, clay), [1]), (fill(1), [1])) }
+
+test "the two periods around one wrong survey are both used or both left out" (seed: u32) {
+  var rng = random.new(seed)
+  (area, materials) = each_area()
+  (right, at) = draw_season(edit rng, area, materials, spare: 2)
+  (was_used, is_used) = (right.used(), right.with_wrong_survey(edit rng, at).used())
+  expect is_used[at] == is_used[at + 1]
+
+  // Leaving out more than that would be no cure.
+  expect is_used[at] or not (was_used[at] and was_used[at + 1])
+  for other, work in right.periods {
+    expect other == at or other == at + 1 or work.is_empty() or is_used[other] == was_used[other]
+  }
+}
