@@ -3,8 +3,8 @@
 import ./book { Book, Period }
 import ./layout { Area }
 import ./least_squares { Mixture }
-import ./progress
-import ./stretches { Reading }
+import ./misfits { Reading }
+import ./stretches
 import ./soil { Compaction, Factor, Factors, Swell, Volume }
 
 // A material's factors, and how much loose volume each one was learned from.
@@ -77,6 +77,18 @@ fn finely_scaled(volume: Volume, times: Factor, over: Factor, rounding: Round) -
     else panic("a site's volumes are far too small to overflow")
 }
 
+// What a period's loads should add to an excavation's or a fill's surveys. It isn't rounded, since
+// a short period's ratio may be applied to a long one.
+fn Calibration.unrounded_change(self, area: Area, period: Period) -> F64 {
+  if area.purpose is :excavation(dug, _) {
+    return F64(period.left) / F64(@factors(dug.material_id).swell)
+  }
+
+  period.arrived
+    .map((id, loose) => F64(loose) * F64(@factors(id).compaction) / F64(@factors(id).swell))
+    .sum()
+}
+
 // The stretches of one book that the fit uses, each with its loads and its surveyed change. It
 // notes their periods in `used`.
 fn Calibration.choose_lessons(edit self, book: Book) -> List<(Period, Volume)> {
@@ -85,7 +97,7 @@ fn Calibration.choose_lessons(edit self, book: Book) -> List<(Period, Volume)> {
   periods = book.periods[first..]
   changes = List.filled_by(periods.size, i => book.surveyed_change(first + i)).filter_map(it => it)
   readings = List.filled_by(changes.size, i => Reading {
-    expected: F64(progress.expected_change(book.area, periods[i], self)),
+    expected: @unrounded_change(book.area, periods[i]),
     surveyed: F64(changes[i]),
     is_believable: @learns_from(book.area, periods[i], changes[i]),
   })

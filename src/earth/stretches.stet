@@ -3,10 +3,7 @@
 // A survey that's too high adds to the period that it ends, and takes as much from the next. The
 // fit has to have both of those or neither, or it keeps half of an error that would have canceled.
 // A lost ticket is different, since no other period makes up for it.
-import ./least_squares
-
-// What the loads of one period say that the area grew by, and what the surveys say.
-pub data Reading { expected: F64, surveyed: F64, is_believable: Bool }
+import ./misfits { Reading }
 
 // The periods in `start..end`.
 pub data Stretch { start: Size, end: Size }
@@ -22,10 +19,8 @@ pub fn group(readings: [Reading]) -> List<Stretch> {
   })
 
   parts = split(joins_previous)
-  ratio = usual_ratio(readings)
-  errors = parts.map(part => {
-    readings[part.start..part.end].sum(reading => reading.surveyed - ratio * reading.expected)
-  })
+  by_period = misfits.find(readings)
+  errors = parts.map(part => by_period[part.start..part.end].sum())
 
   for at, part in parts {
     if readings[part.start].is_believable { continue }
@@ -61,23 +56,4 @@ fn canceling(errors: [F64], at: Size) -> Stretch? {
   }
 
   none
-}
-
-// Surveyed over expected, since the loads were converted by factors that are only estimates. It's
-// the median by volume, which a few wrong periods don't move. The estimates have a vote too, which
-// settles it between two periods of one size.
-fn usual_ratio(readings: [Reading]) -> F64 {
-  var votes = readings
-    .filter(reading => reading.expected > 0)
-    .map(reading => (reading.surveyed / reading.expected, reading.expected))
-  votes.push((1.0, least_squares.weight_of_estimate))
-  votes.sort_by(vote => vote.0)
-
-  var to_middle = votes.sum(vote => vote.1) / 2
-  for (ratio, volume) in votes {
-    to_middle -= volume
-    if to_middle <= 0 { return ratio }
-  }
-
-  panic("the votes add up to more than half of their total")
 }
