@@ -62,3 +62,68 @@ test "so is one that ends a long period in mid-season" {
     expect_true_balance(site)
   })
 }
+
+// ## A fill of two materials
+// Loose volumes from Hill and Crag, and then the surveys of Hill, Crag and Ramp.
+type MixedDay = (Int, Int, Int, Int, Int)
+
+// Crag is of the rock Stone, which really packs to 1.1, and not the usual 1.3. Returns Ramp's
+// periods that are left out, Stone's compaction and the surplus. The first day is all Till, and is
+// right.
+fn after_mixed_days(later_days: List<MixedDay>) -> (List<Int>, Text, Int) {
+  site = site_with_designs(hill_m3: 100_000, ramp_m3: 200_000)
+  expect site.add_material("rock") == 2
+  crag = site.add_area("Crag", `"kind":"excavation","material_id":2,"design_m3":100000`, x: 2000)
+  days: List<MixedDay> = [(26_000, 0, 20_000, 0, 18_000)] + later_days
+  for day, (till, stone, of_hill, of_crag, of_ramp) in days {
+    site.haul_on(day, hill, ramp, till)
+    site.haul_on(day, crag, ramp, stone)
+    for (area, volume) in [(hill, of_hill), (crag, of_crag), (ramp, of_ramp)] {
+      _ = site.survey_on(day, area, volume)
+    }
+  }
+
+  factors = site.engineer.get("{site.path}/factors")
+  expect factors.json_at("items.0.fitted.compaction") == "0.9000"
+  (
+    left_out(site, ramp),
+    factors.json_at("items.1.fitted.compaction"),
+    site.engineer.get("{site.path}/forecast").int_at("surplus_loose_m3"),
+  )
+}
+
+test "lost tickets of clay aren't counted as rock, however much right clay follows" {
+  ticketed = each(0, 1300)  // Of 2,600.
+  var days: List<MixedDay> = [
+    (ticketed, 0, 22_000, 0, 19_800),
+    (0, 6200, 22_000, 4000, 24_200),
+    (0, 6200, 22_000, 8000, 28_600),
+    (0, 6200, 22_000, 12_000, 33_000),
+  ]
+  for n in 1..=each(0, 4) {
+    days.push((2600, 0, 22_000 + 2000 * n, 12_000, 33_000 + 1800 * n))
+  }
+
+  with_server(() => { expect after_mixed_days(days) == ([1], "1.1033", 407) })
+}
+
+test "right periods of rock don't make up for its lost tickets" {
+  days: List<MixedDay> = [
+    (0, 3100, 20_000, 2000, 20_200),
+    (0, 3100, 20_000, 4000, 22_400),
+    (0, 775, 20_000, 5000, 23_500),
+    (0, 3100, 20_000, 7000, 25_700),
+    (0, 3100, 20_000, 9000, 27_900),
+  ]
+  with_server(() => { expect after_mixed_days(days) == ([3], "1.1049", 626) })
+}
+
+test "a period of rock that undoes a wrong survey is used" {
+  days: List<MixedDay> = [
+    (0, 7750, 20_000, 5000, 24_500),
+    (0, 1550, 20_000, 6000, 24_600),
+    (0, 7750, 20_000, 11_000, 30_100),
+    (0, 7750, 20_000, 16_000, 35_600),
+  ]
+  with_server(() => { expect after_mixed_days(days) == ([], "1.1025", 295) })
+}
