@@ -81,7 +81,9 @@ fn Season.with_wrong_survey(self, edit rng: Rng, at: Int) -> Season {
 }
 
 // Each kind of area that the fit learns from, with its materials.
-fn each_area() -> (Area, List<Int>) { each((cut(1, clay), [1]), (fill(1), [1])) }
+fn each_area() -> (Area, List<Int>) {
+  each((cut(1, clay), [1]), (fill(1), [1]), (fill(1), [1, 2]), (fill(1), [1, 2, 3]))
+}
 
 test "the two periods around one wrong survey are both used or both left out" (seed: u32) {
   var rng = random.new(seed)
@@ -94,5 +96,27 @@ test "the two periods around one wrong survey are both used or both left out" (s
   expect is_used[at] or not (was_used[at] and was_used[at + 1])
   for other, work in right.periods {
     expect other == at or other == at + 1 or work.is_empty() or is_used[other] == was_used[other]
+  }
+}
+
+// Each material keeps none, some or all of its tickets.
+fn with_lost_tickets(edit rng: Rng, work: Work) -> Work {
+  kept = work.map((id, loose) => (id, loose * rng.between(0, 4) / 4))
+  Map.of_pairs(kept.filter(((_, loose)) => loose > 0))
+}
+
+test "right periods never make up for lost tickets" (seed: u32) {
+  var rng = random.new(seed)
+  (area, materials) = each_area()
+  spare: Size = each(1, 2)
+  (right, at) = draw_season(edit rng, area, materials, spare)
+  var season = copy right
+  for edit work in season.periods[at..at + spare] { work = with_lost_tickets(edit rng, work) }
+
+  // A period is used only if it would be as the area's only one, and a right one always is then.
+  for period, is_used in season.used() {
+    change = season.surveys[period] - (season.surveys.get(period - 1) else 0)
+    alone = Season { ..season, periods: [season.periods[period]], surveys: [change] }
+    expect is_used == alone.used()[0] or (not is_used and at <= period < at + spare)
   }
 }
