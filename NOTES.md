@@ -21,6 +21,7 @@
 15. Prices change no warning, and no report but the forecast.
 16. Any `cost` that a load shows follows from its `loose_m3`, its `distance_m` and the present prices.
 17. A load and a line of the forecast between the same two areas show the same `distance_m`.
+18. Where an area's other records are right, and each of its materials has three other periods to itself, the two periods around one wrong survey are both used or both left out, and right periods never make up for lost tickets. That's so whatever the periods' sizes, and however poor the estimates.
 
 ## Other rules
 - An engineer can't change or remove their own membership, so a site always has one. The admin sees a site only as a member of it.
@@ -41,6 +42,7 @@
 - A load may overdraw a stockpile or take an area past its design, since tickets come out of order. What remains then shows as negative, and the forecast takes it as nothing.
 - Swell is 0.9 to 2, and compaction 0.6 to 1.5. A period whose loads and surveys imply a factor outside those is left out of the fit, unless others make up for it, and has `used_in_fit: false`. Its survey still counts for progress. One that's exactly at a limit is used, and the fitted factors are the best ones within the limits.
 - Others make up for a period if they cancel more than half of its error, as they do after a survey that was too high or too low. They can be up to four periods before and after it, and a pause with no loads counts as one. These periods are then used or left out as a whole. The surveys before an area's first load are only its baseline.
+- A period's error is measured against the area's other periods, and not against the estimates. A material that has at least three periods to itself goes by their median, if that explains the area's periods clearly better than one median by volume for all materials. Otherwise that one is used.
 - A survey has no stated accuracy. Errors that are comparable to the work between flights can't always be told from lost tickets, and may bias a factor.
 - The engineer's estimate of a factor counts as much as 200 bank m³ of measurements.
 - The forecast assumes that every excavation is dug to its design and every stockpile is cleared. It's in whole cubic metres, each rounded by itself, and suggests hauls only to fills.

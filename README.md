@@ -145,6 +145,10 @@ Smaller errors pass unwarned. So does a wrong baseline, or an error in an earlie
 ## How it estimates
 Excavation surveys give each material's swell, and fill surveys then give its compaction, by least squares, so a fill can mix materials. A period that no soil could explain is left out, unless the periods around it make up for it. An area's volume now is its latest survey plus the loads since, converted by the fitted factors. Without a rate, the suggested hauls place as much soil as the fills allow, with the least loose volume times straight-line distance. NOTES.md has the finer rules.
 
+**It takes three right periods to show which is wrong.** Say that an area has one wrong survey, or has lost tickets in one or two periods, and its other records are right. If each of its materials has three other periods to itself, the two periods around that survey are both used or both left out, and no right period makes up for the lost tickets. That's so whatever the periods' sizes and the estimates. With fewer such periods, the fit may go by whichever periods have most of the volume, and keep half of an error with no warning. So may it if the error is no more than the other periods' scatter, scaled up to its size. A period that some soil could explain is used, even if it has lost a few tickets or ends with a wrong latest survey.
+
+**A small survey error can swing the compaction of a material that has only been a small part of a mix,** even if the next survey undoes it. An error of 1% in a fill of clay with a little sand has moved the sand's from 0.92 to 1.07, with no warning. Trust such a factor only once that material has had periods to itself.
+
 A site can have 50 materials, 500 areas, 100,000 surveys and 1,000,000 loads, counting voided ones. At that size one report took about 1.5 s, and the server under 200 MB (slow/full_site.sh). Twenty at once took 1.5 GB, and held up loads for 2 to 7 s. A page of 500 loads with their costs took about 0.01 s, and finding one by its ticket about 0.2 s. Pricing a plan for 500 areas took under 0.2 s (test/priced_site.py). After restoring or upgrading the database, run `analyze`, or such a site's reports can time out until Postgres has its statistics again.
 
 ## What's proved, and what's tested
@@ -179,7 +183,7 @@ It's proved that the forecast then shows that plan without breaking any of them.
 **Checked by the database,** whichever route or program writes: each live load's trip is one that's allowed above, even after its areas or its material are revised. One hauler's account has no two live loads with the same ticket on a site. A tip has no fee for a type that it forbids.
 
 **Only tested:**
-- The fit: against simulated seasons with known factors, rough or mistyped surveys and lost tickets, and that no nearby factors within the limits have less error. Also which periods it joins, and which it leaves out.
+- The fit: against simulated seasons with known factors, rough or mistyped surveys and lost tickets, and that no nearby factors within the limits have less error. Also which periods it joins, and which it leaves out, against drawn seasons with periods of 1 to 90,000 m³, up to three materials and any estimates.
 - That the hauls place as much soil as any plan could, and are the cheapest that do (against every plan for small sites).
 - That a priced plan meets its three aims (against every plan for small sites), including that each tip is the cheapest and that no usable supplier is passed over. Also that the same records give the same plan.
 - Every `distance_m`, and that a load and the forecast show the same one for the same two areas.

@@ -77,16 +77,17 @@ fn finely_scaled(volume: Volume, times: Factor, over: Factor, rounding: Round) -
     else panic("a site's volumes are far too small to overflow")
 }
 
-// What a period's loads should add to an excavation's or a fill's surveys. It isn't rounded, since
-// a short period's ratio may be applied to a long one.
-fn Calibration.unrounded_change(self, area: Area, period: Period) -> F64 {
+// What each material in a period's loads should add to an excavation's or a fill's surveys. It
+// isn't rounded, since a short period's ratio may be applied to a long one.
+fn Calibration.expected_parts(self, area: Area, period: Period) -> List<(Int, F64)> {
   if area.purpose is :excavation(dug, _) {
-    return F64(period.left) / F64(@factors(dug.material_id).swell)
+    return [(dug.material_id, F64(period.left) / F64(@factors(dug.material_id).swell))]
   }
 
-  period.arrived
-    .map((id, loose) => F64(loose) * F64(@factors(id).compaction) / F64(@factors(id).swell))
-    .sum()
+  period.arrived.map((id, loose) => {
+    factors = @factors(id)
+    (id, F64(loose) * F64(factors.compaction) / F64(factors.swell))
+  })
 }
 
 // The stretches of one book that the fit uses, each with its loads and its surveyed change. It
@@ -97,7 +98,7 @@ fn Calibration.choose_lessons(edit self, book: Book) -> List<(Period, Volume)> {
   periods = book.periods[first..]
   changes = List.filled_by(periods.size, i => book.surveyed_change(first + i)).filter_map(it => it)
   readings = List.filled_by(changes.size, i => Reading {
-    expected: @unrounded_change(book.area, periods[i]),
+    parts: @expected_parts(book.area, periods[i]),
     surveyed: F64(changes[i]),
     is_believable: @learns_from(book.area, periods[i], changes[i]),
   })

@@ -1,12 +1,17 @@
 // How far each of an area's periods is out of line with the others.
 //
 // Loads are converted by factors that are only estimates, so even a right period's survey differs
-// from them. What right periods share is the ratio of the one to the other, and a period's misfit
-// is what that ratio doesn't explain.
+// from them. What a material's right periods share is the ratio of the one to the other, and a
+// period's misfit is what its materials' ratios don't explain.
 import ./least_squares
 
-// What the loads of one period say that the area grew by, and what the surveys say.
-pub data Reading { expected: F64, surveyed: F64, is_believable: Bool }
+// What the loads of one period say that the area grew by, for each material's id, and what the
+// surveys say.
+pub data Reading { parts: List<(Int, F64)>, surveyed: F64, is_believable: Bool }
+
+pub fn Reading.expected(self) -> F64 { @parts.sum(part => part.1) }
+
+fn Reading.ratio(self) -> F64 { @surveyed / @expected() }
 
 // A wrong survey spoils two periods, and it takes three right ones to outvote those.
 const spoiled = 2
@@ -18,24 +23,27 @@ const clear_margin = 10.0
 
 // Each period's misfit, in whole hundredths of a cubic metre.
 //
-// There are two ways to find the ratio. A vote by volume is best for rough surveys, but a long
-// period wins it even if it's wrong. A vote by number is then right, but is at the mercy of short
-// periods' noise. So both are tried.
+// There are two ways to find the ratios. One vote by volume, for all materials, is best for rough
+// surveys. But a long period wins it even if it's wrong, and so does one material over another. A
+// vote by number for each material is then right, but is at the mercy of short periods' noise. So
+// both are tried.
 pub fn find(readings: [Reading]) -> List<F64> {
-  worked = readings.filter(reading => reading.expected > 0)
-  usual = ratio_by_volume(worked)
-  by_volume = misfits(readings, usual)
-  if worked.size < quorum { return by_volume }
-
-  agreed = median(worked.map(reading => reading.ratio()).sorted_by(ratio => ratio))
-  is_better = is_clearly_better(misfits(worked, agreed), than: misfits(worked, usual))
-  if is_better { misfits(readings, agreed) } else { by_volume }
+  worked = readings.filter(reading => reading.expected() > 0)
+  by_volume = Ratios { usual: ratio_by_volume(worked) }
+  by_number = Ratios { ..by_volume, own: ratios_by_number(worked) }
+  is_better = not by_number.own.is_empty()
+    and is_clearly_better(by_number.misfits(worked), than: by_volume.misfits(worked))
+  if is_better { by_number.misfits(readings) } else { by_volume.misfits(readings) }
 }
 
-fn Reading.ratio(self) -> F64 { @surveyed / @expected }
+// `own` is by material id, and any other material has the usual ratio.
+data Ratios { usual: F64, own: Map<Int, F64> = Map() }
 
-fn misfits(readings: [Reading], ratio: F64) -> List<F64> {
-  readings.map(reading => ((reading.surveyed - ratio * reading.expected) * 100).round())
+fn Ratios.misfits(self, readings: [Reading]) -> List<F64> {
+  readings.map(reading => {
+    explained = reading.parts.sum(((id, expected)) => expected * (@own.get(id) else @usual))
+    ((reading.surveyed - explained) * 100).round()
+  })
 }
 
 // It's better in all but the worst periods taken together, or in the typical one.
@@ -54,7 +62,7 @@ fn median(sorted: [F64]) -> F64 { sorted[(sorted.size - 1) / 2] }
 // The median by volume. The estimates have a vote too, which settles it between two periods of one
 // size.
 fn ratio_by_volume(worked: [Reading]) -> F64 {
-  var votes = worked.map(reading => (reading.ratio(), reading.expected))
+  var votes = worked.map(reading => (reading.ratio(), reading.expected()))
   votes.push((1.0, least_squares.weight_of_estimate))
   votes.sort_by(vote => vote.0)
 
@@ -65,4 +73,15 @@ fn ratio_by_volume(worked: [Reading]) -> F64 {
   }
 
   panic("the votes add up to more than half of their total")
+}
+
+// The median of the periods that each material has to itself, if it has enough of them.
+fn ratios_by_number(worked: [Reading]) -> Map<Int, F64> {
+  var votes = Map<Int, List<F64>>()
+  for reading in worked {
+    if reading.parts is [(id, _)] { votes.get_or_insert(id, []).push(reading.ratio()) }
+  }
+
+  votes.retain((_, ratios) => ratios.size >= quorum)
+  Map.of_pairs(votes.map((id, ratios) => (id, median(ratios.sorted_by(ratio => ratio)))))
 }

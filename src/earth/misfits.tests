@@ -1,7 +1,8 @@
 // Each period is what its loads say, and what its surveys do. The misfits are in cubic metres.
 fn found(periods: [(F64, F64)]) -> List<F64> {
-  readings =
-    periods.map(((expected, surveyed)) => { Reading { expected, surveyed, is_believable: true } })
+  readings = periods.map(((expected, surveyed)) => {
+    Reading { parts: [(1, expected)], surveyed, is_believable: true }
+  })
 
   find(readings).map(misfit => misfit / 100)
 }
@@ -14,4 +15,14 @@ test "three short periods that agree outvote a long one, even if they're a littl
 test "short periods that are mostly noise don't outvote long ones, however many they are" {
   expect found([(10, 90), (10, -70), (10, 120), (10, 60), (10, 150), (900, 900), (900, 950)])
     == [80, -80, 110, 50, 140, 0, 50]
+}
+
+test "nor do they set the ratio of a material that's otherwise mixed" {
+  alone =
+    [90.0, 120, -70].map(surveyed => Reading { parts: [(2, 10)], surveyed, is_believable: false })
+  mixed = [1000.0, 1100, 900].map(surveyed => {
+    Reading { parts: [(1, 500), (2, 500)], surveyed, is_believable: true }
+  })
+
+  expect find(alone + mixed).map(misfit => misfit / 100) == [80, 110, -80, 0, 100, -100]
 }

@@ -1,7 +1,7 @@
 // Each period's loads say 1,000, and the limits are a third either side of that.
 fn grouped(surveyed: [F64]) -> List<(Int, Int)> {
   readings = surveyed.map(change => Reading {
-    expected: 1000,
+    parts: [(1, 1000)],
     surveyed: change,
     is_believable: 667 <= change <= 1333,
   })
@@ -33,8 +33,8 @@ test "a poor estimate doesn't make up for anything" {
 }
 
 test "a long pause makes up for the survey that it began with" {
-  working = Reading { expected: 1000, surveyed: 1000, is_believable: true }
-  idle = Reading { expected: 0, surveyed: 0, is_believable: false }
+  working = Reading { parts: [(1, 1000)], surveyed: 1000, is_believable: true }
+  idle = Reading { parts: [], surveyed: 0, is_believable: false }
   readings = [working, Reading { ..working, surveyed: 1200 }]
     + List.filled(9, idle)
     + [Reading { ..idle, surveyed: -200 }]
@@ -43,7 +43,7 @@ test "a long pause makes up for the survey that it began with" {
 
 test "each period is in exactly one stretch" (changes: List<(u16, i16, Bool)>) {
   readings = changes.map(((expected, surveyed, is_believable)) => {
-    Reading { expected: F64(expected), surveyed: F64(surveyed), is_believable }
+    Reading { parts: [(1, F64(expected))], surveyed: F64(surveyed), is_believable }
   })
 
   periods = group(readings).flat_map(stretch => {
