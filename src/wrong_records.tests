@@ -63,6 +63,15 @@ test "so is one that ends a long period in mid-season" {
   })
 }
 
+test "a wrong baseline leaves out the period after it" {
+  with_server(() => {
+    site = site_with_designs(hill_m3: 100_000, ramp_m3: 90_000)
+    _ = site.build_ramp([(0, 0), (0, 1800), (13_000, 9000)] + later_periods)
+    expect left_out(site, ramp) == [0, 1, 2]
+    expect site.engineer.get("{site.path}/forecast").text_at("outcome") == "balanced"
+  })
+}
+
 // ## A fill of two materials
 // Loose volumes from Hill and Crag, and then the surveys of Hill, Crag and Ramp.
 type MixedDay = (Int, Int, Int, Int, Int)

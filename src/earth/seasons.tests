@@ -25,7 +25,13 @@ fn any_work(edit rng: Rng, materials: [Int]) -> Work {
 
 // Each material has three periods to itself, besides `spare` periods in a row, the first of which
 // is also returned. The season starts with a load, so it has no baseline.
-fn draw_season(edit rng: Rng, area: Area, materials: [Int], spare: Size) -> (Season, Int) {
+fn draw_season(
+  edit rng: Rng,
+  area: Area,
+  materials: [Int],
+  spare: Size,
+  spare_is_first: Bool = false,
+) -> (Season, Int) {
   var periods = List<Work>()
   for id in materials {
     for _ in 0..3 { periods.push(Map.of_pairs([(id, any_size(edit rng))])) }
@@ -33,7 +39,7 @@ fn draw_season(edit rng: Rng, area: Area, materials: [Int], spare: Size) -> (Sea
 
   for _ in 0..rng.below(5) { periods.push(any_work(edit rng, materials)) }
   rng.shuffle(edit periods)
-  at = rng.between(0, periods.size)
+  at = if spare_is_first { 0 } else { rng.between(0, periods.size) }
   for _ in 0..spare { periods.insert(at, any_work(edit rng, materials)) }
   if periods[0].is_empty() { periods[0][materials[0]] = any_size(edit rng) }
 
@@ -80,6 +86,15 @@ fn Season.with_wrong_survey(self, edit rng: Rng, at: Int) -> Season {
   season
 }
 
+// The same work in an area that already held this much, as a survey before it found.
+fn Season.with_baseline(self, volume: Volume) -> Season {
+  Season {
+    ..self,
+    periods: [Work()] + @periods,
+    surveys: [volume] + @surveys.map(survey => survey + volume),
+  }
+}
+
 // Each kind of area that the fit learns from, with its materials.
 fn each_area() -> (Area, List<Int>) {
   each((cut(1, clay), [1]), (fill(1), [1]), (fill(1), [1, 2]), (fill(1), [1, 2, 3]))
@@ -97,6 +112,21 @@ test "the two periods around one wrong survey are both used or both left out" (s
   for other, work in right.periods {
     expect other == at or other == at + 1 or work.is_empty() or is_used[other] == was_used[other]
   }
+}
+
+test "the two periods around a wrong baseline are both left out" (seed: u32) {
+  var rng = random.new(seed)
+  (area, materials) = each_area()
+  (plain, _) = draw_season(edit rng, area, materials, spare: 1, spare_is_first: true)
+  right = plain.with_baseline(200_000)
+  expect right.used() == [false] + plain.used()
+
+  // Any less could be the rounding of a short period's surveys, scaled up to the first's size.
+  sizes = plain.periods.map(work => work.values().sum()).filter(size => size > 0)
+  least = sizes[0] / (10 * (sizes.min() else panic("it has loads")))
+  var wrong = copy right
+  wrong.surveys[0] += Volume((least + any_size(edit rng)) * each(-1, 1))
+  expect wrong.used() == [false, false] + plain.used()[1..]
 }
 
 // Each material keeps none, some or all of its tickets.
