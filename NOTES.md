@@ -2,6 +2,7 @@
 
 ## Open questions
 - Should a hauler see what their own loads cost? The ticket "Show what each load cost" puts `cost` on a load wherever it's shown, but a hauler could work out the rate, a price or a fee from it, which rule 14 forbids. So only engineers get `cost`, and haulers get just `distance_m`.
+- Does rule 18 cover an area's latest survey? The period after it is still open, and so is never used. I took it not to, so the period that it ends is used if some soil could explain it, until a later survey shows otherwise.
 
 ## Rules that must always hold
 1. No soil is recorded into, or suggested for, a fill or a tip that forbids its type, even by way of a stockpile.
@@ -42,6 +43,7 @@
 - A load may overdraw a stockpile or take an area past its design, since tickets come out of order. What remains then shows as negative, and the forecast takes it as nothing.
 - Swell is 0.9 to 2, and compaction 0.6 to 1.5. A period whose loads and surveys imply a factor outside those is left out of the fit, unless others make up for it, and has `used_in_fit: false`. Its survey still counts for progress. One that's exactly at a limit is used, and the fitted factors are the best ones within the limits.
 - Others make up for a period if they cancel more than half of its error, as they do after a survey that was too high or too low. They can be up to four periods before and after it, and a pause with no loads counts as one. These periods are then used or left out as a whole. The surveys before an area's first load are only its baseline.
+- The period after a baseline is left out if its error is over ten times every other period's, and each of its materials has three others to itself, since the baseline may be wrong. A shorter period's error, and its rounding to 0.01 m³, are first scaled up to its size.
 - A period's error is measured against the area's other periods, and not against the estimates. A material that has at least three periods to itself goes by their median, if that explains the area's periods clearly better than one median by volume for all materials. Otherwise that one is used.
 - A survey has no stated accuracy. Errors that are comparable to the work between flights can't always be told from lost tickets, and may bias a factor.
 - The engineer's estimate of a factor counts as much as 200 bank m³ of measurements.

@@ -104,7 +104,7 @@ fn Calibration.choose_lessons(edit self, book: Book) -> List<(Period, Volume)> {
   })
 
   var lessons = List<(Period, Volume)>()
-  for stretch in stretches.group(readings) {
+  for stretch in stretches.group(readings, has_baseline: first > 0) {
     var loads = Period {}
     for period in periods[stretch.start..stretch.end] { loads.add(period) }
     change = changes[stretch.start..stretch.end].sum()

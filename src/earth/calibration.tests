@@ -179,6 +179,14 @@ test "a baseline makes up for nothing" {
     == [false, false, true, true, false]
 }
 
+test "rounded surveys don't make a right baseline look wrong" {
+  // Each 100 m3 really adds 69.2308, so the short periods agree on a ratio that's a little low.
+  surveys: [(Int, AreaVolume)] = [(-1, 0), (0, 9000), (1, 9069.23), (2, 9138.46), (3, 9207.69)]
+  loads = List.filled(13, load(1, 2, 1000, at: 0)) + [1, 2, 3].map(at => load(1, 2, 100, at))
+  found = calibrated([book_of(cut(1, clay)), book_of(fill(2), surveys)], loads)
+  expect found.materials[1].compaction_evidence == 13_300
+}
+
 // ## At the limits
 fn learns(area: Area, period: Period, surveyed_change: Volume, swells: [Swell] = []) -> Bool {
   var known = estimates()

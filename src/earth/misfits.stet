@@ -17,8 +17,8 @@ fn Reading.ratio(self) -> F64 { @surveyed / @expected() }
 const spoiled = 2
 const quorum = spoiled + 1
 
-// The vote by volume stands unless the other does better by this many times its typical misfit.
-// Rough surveys seldom give that by chance.
+// A difference is clear if it's this many times the misfits that it's compared with. Rough surveys
+// seldom give that by chance.
 const clear_margin = 10.0
 
 // Each period's misfit, in whole hundredths of a cubic metre.
@@ -34,6 +34,25 @@ pub fn find(readings: [Reading]) -> List<F64> {
   is_better = not by_number.own.is_empty()
     and is_clearly_better(by_number.misfits(worked), than: by_volume.misfits(worked))
   if is_better { by_number.misfits(readings) } else { by_volume.misfits(readings) }
+}
+
+// Whether the first period is clearly out of line with every other, and its materials have enough
+// periods to themselves to show it. `misfits` is what `find` gave.
+pub fn is_only_first_wrong(readings: [Reading], misfits: [F64]) -> Bool {
+  [first, ..] = readings else return false
+  var witnesses = Map<Int, Int>()
+  for at in 1..readings.size {
+    // A shorter period's noise, and its surveys' rounding, count for more at the first's size.
+    expected = readings[at].expected()
+    scale = if expected > 0 { max(first.expected() / expected, 1) } else { 1.0 }
+    scaled_down = misfits[0].abs() / scale
+    if scaled_down <= clear_margin * misfits[at].abs() { return false }
+    if scaled_down > 1 and readings[at].parts is [(id, _)] and expected > 0 {
+      witnesses.increment(id)
+    }
+  }
+
+  first.parts.all(((id, _)) => (witnesses.get(id) else 0) >= quorum)
 }
 
 // `own` is by material id, and any other material has the usual ratio.

@@ -12,7 +12,9 @@ pub data Stretch { start: Size, end: Size }
 const reach = 4
 
 // Each period is in one stretch. One that isn't believable is joined to those that make up for it.
-pub fn group(readings: [Reading]) -> List<Stretch> {
+// The exception is the period after a wrong baseline, which is in none, since the other half of its
+// error is in the baseline.
+pub fn group(readings: [Reading], has_baseline: Bool = false) -> List<Stretch> {
   // A pause in the work counts as one period, however often it was surveyed.
   var joins_previous = List.filled_by(readings.size, at => {
     at > 0 and readings[at - 1].expected() == 0 and readings[at].expected() == 0
@@ -28,7 +30,8 @@ pub fn group(readings: [Reading]) -> List<Stretch> {
     for later in parts[around.start + 1..around.end] { joins_previous[later.start] = true }
   }
 
-  split(joins_previous)
+  is_baseline_wrong = has_baseline and misfits.is_only_first_wrong(readings, by_period)
+  split(joins_previous).filter(stretch => stretch.end > 1 or not is_baseline_wrong)
 }
 
 fn split(joins_previous: [Bool]) -> List<Stretch> {
