@@ -1,6 +1,6 @@
 import keys
 import server/scenarios
-import ./scene { open_site, with_server }
+import ./scene { Trip, open_site, with_server }
 
 with scenarios
 with Keys, KeyChecks = scene.fake_keys()
@@ -128,5 +128,30 @@ test "an area's material is one of its site's, and neither it nor the kind chang
     expect site.engineer.put("{path}/1", pile.replace("1", "2")).text_at("code") == "fixed_field"
     expect site.engineer.put("{path}/1", pile.replace("stockpile", "supplier")).text_at("code")
       == "fixed_field"
+  })
+}
+
+test "changing a tip's fee doesn't lift its ban" {
+  with_server(() => {
+    site = open_site()
+    _ = site.add_material("contaminated")
+    works = site.add_area("Works", `"kind":"excavation","material_id":1,"design_m3":1000`)
+    quarry = site.add_area("Quarry", `"kind":"tip","forbids":["contaminated"],"fees":{"clay":8}`)
+    (list, path) = ("{site.path}/areas", "{site.path}/areas/{quarry}")
+    dearer = `{"name":"Quarry","kind":"tip","x":0,"y":0,"fees":{"clay":9}`
+    trip = Trip { from: works, to: quarry }
+    for ending in ["}", `,"forbids":null}`] {
+      expect site.engineer.put(path, dearer + ending).status() == 400
+      expect site.engineer.get(list).json_at("items.1.fees.clay") == "8.00"
+      expect site.haul(trip).text_at("code") == "forbidden_soil"
+    }
+
+    expect site.engineer.put(path, dearer + `,"forbids":["contaminated"]}`).status() == 200
+    expect site.engineer.get(list).json_at("items.1.fees.clay") == "9.00"
+    expect site.haul(trip).text_at("code") == "forbidden_soil"
+
+    expect site.engineer.put(path, dearer + `,"forbids":[]}`).status() == 200
+    expect site.haul(trip).status() == 201
+    expect site.engineer.put(path, dearer + "}").status() == 200
   })
 }
