@@ -1,4 +1,5 @@
 import keys
+import tasks
 import server/scenarios
 import ./scene { Trip, open_site, with_server }
 
@@ -153,5 +154,68 @@ test "changing a tip's fee doesn't lift its ban" {
     expect site.engineer.put(path, dearer + `,"forbids":[]}`).status() == 200
     expect site.haul(trip).status() == 201
     expect site.engineer.put(path, dearer + "}").status() == 200
+  })
+}
+
+// The JSON of an area that forbids these, or that leaves the field out.
+fn forbidding(kind: Str, forbids: Str?, x: Int = 0) -> Text {
+  field = if forbids is some(types) { ",\"forbids\":{types}" } else { "" }
+  "\{\"name\":\"A\",\"x\":{x},\"y\":0,{kind}{field}}"
+}
+
+const tip_kind: Str = `"kind":"tip"`
+
+type Ban = left_out | null | nothing | peat | peat_and_rock
+
+table Ban.json(self) -> Str? {
+  :left_out      => none
+  :null          => "null"
+  :nothing       => "[]"
+  :peat          => `["peat"]`
+  :peat_and_rock => `["peat","rock"]`
+}
+
+fn Ban.is_sent(self) -> Bool { self is not :left_out | :null }
+
+test "an area's ban changes only when forbids is sent, and a refused revision changes nothing" {
+  kind = each(tip_kind, `"kind":"fill","design_m3":1`)
+  with_server(() => {
+    site = open_site()
+    list = "{site.path}/areas"
+    expect site.engineer.post(list, forbidding(kind, "[]")).status() == 201
+    for was in Ban.all.filter(ban => ban.is_sent() or kind == tip_kind) {
+      for sent in Ban.all {
+        for step in [Ban.nothing, was] {
+          expect site.engineer.put("{list}/1", forbidding(kind, step.json())).status() == 200
+        }
+
+        before = site.engineer.get(list).body
+        status = site.engineer.put("{list}/1", forbidding(kind, sent.json(), x: 5)).status()
+        after = site.engineer.get(list)
+        if sent.is_sent() {
+          expect status == 200 and after.json_at("items.0.forbids") == sent.json()
+        } else if kind == tip_kind and was is not :peat | :peat_and_rock {
+          expect status == 200 and not after.contains("forbids")
+        } else {
+          expect (was, sent, status, after.body) == (was, sent, 400, before)
+        }
+      }
+    }
+  })
+}
+
+test "a ban isn't lifted by revisions that are sent at the same time" {
+  with_server(() => {
+    site = open_site()
+    list = "{site.path}/areas"
+    expect site.engineer.post(list, forbidding(tip_kind, none)).status() == 201
+    banning = each(0..4)
+    statuses = tasks.map_index(4, i => {
+      ban: Ban = if i == banning { :peat } else { :left_out }
+      site.engineer.put("{list}/1", forbidding(tip_kind, ban.json(), x: i)).status()
+    })
+
+    expect statuses[banning] == 200
+    expect site.engineer.get(list).contains("peat")
   })
 }
