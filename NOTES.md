@@ -23,6 +23,7 @@
 16. Any `cost` that a load shows follows from its `loose_m3`, its `distance_m` and the present prices.
 17. A load and a line of the forecast between the same two areas show the same `distance_m`.
 18. Where an area's other records are right, and each of its materials has three other periods to itself, the two periods around one wrong survey are both used or both left out, and right periods never make up for lost tickets. That's so whatever the periods' sizes, and however poor the estimates.
+19. A tip's ban changes only when its engineer sends `forbids`.
 
 ## Other rules
 - An engineer can't change or remove their own membership, so a site always has one. The admin sees a site only as a member of it.
@@ -48,7 +49,7 @@
 - A survey has no stated accuracy. Errors that are comparable to the work between flights can't always be told from lost tickets, and may bias a factor.
 - The engineer's estimate of a factor counts as much as 200 bank m³ of measurements.
 - The forecast assumes that every excavation is dug to its design and every stockpile is cleared. It's in whole cubic metres, each rounded by itself, and suggests hauls only to fills.
-- A rate can be changed, but not taken away. A `PUT` of an area replaces all of it, so a tip's `forbids` or `fees`, or a supplier's `price` or `stock_m3`, is removed if it's left out.
+- A rate can be changed, but not taken away. A `PUT` of an area replaces all of it, so a tip's `fees`, or a supplier's `price` or `stock_m3`, is removed if it's left out.
 - A write that's repeated with its `idempotency-key` gets its first reply, even if its engineer has since been given another job. That shows only the prices or the rate that the request itself has. A repeated load's reply has the `distance_m` that it had then, even if an area has since been moved.
 - A load from a supplier straight to a tip costs both the price and the fee, and its `cost` is null if either is missing. Until the site has a rate, even a voided load has no `cost`.
 - A supplier's live loads count against its stock wherever they went, and even if they're from before the stock was entered.

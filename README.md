@@ -67,6 +67,8 @@ Send a bearer token. The admin adds accounts (`POST /accounts`), lists each one'
 | `supplier` | `material_id`, and optionally `price` and `stock_m3` | Not surveyed |
 | `tip` | Optionally `forbids`, and `fees` by soil type | Not surveyed |
 
+If a tip forbids anything, a `PUT` that leaves out `forbids`, or makes it null, gets 400, as it does for any fill. Send `[]` to lift a ban.
+
 The soil types are `topsoil`, `peat`, `clay`, `silt`, `sand`, `gravel`, `rock` and `contaminated`. An `outcome` is `balanced`, `surplus`, `shortfall`, or `surplus_and_shortfall` when the spare soil is forbidden where it's needed.
 
 To lock someone out, replace their account's token. If they were staff, they may also have added accounts or taken others' tokens, so go through `GET /accounts` and replace those too, starting with the staff. If they knew `ADMIN_TOKEN`, first restart every copy with a new one.
@@ -191,6 +193,7 @@ It's proved that the forecast then shows that plan without breaking any of them.
 - That prices change no warning and no other report.
 - The order of the warnings and of a fill's orders.
 - Reading the records from the database, leaving voided ones out of the reports, and copying the results into each reply. Also that a report shows its site at one moment, even while loads and surveys are being entered and voided.
+- That a tip's ban changes only when `forbids` is sent.
 - The routes, who may do what, the codes of their refusals, and races between callers and between copies of the server.
 - That no reply tells a hauler or a surveyor a site's prices, stocks or rate.
 - That no reply tells a hauler what a rival carried or a surveyor measured, or a surveyor what was carried. Ids are consecutive across all sites, so their gaps do show how many entries others have made.

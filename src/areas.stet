@@ -139,6 +139,10 @@ fn replace_area(member: Member, edit tx: Tx, id: Int, new: Description) -> AreaV
     fail error.conflict("An area's kind and material can't be changed.", code: "fixed_field")
   }
 
+  if new.forbids is none and was.forbids is some([_, ..]) {
+    fail error.bad_request("forbids is needed for a tip that has a ban. Send [] to lift it.")
+  }
+
   after = AreaView { id: before.id, description: Flat(new) }
   tx.save(areas, before, after)
   after
