@@ -161,3 +161,37 @@ test "areas are listed by id, and then materials, with every warning that each h
     expect warnings_of(site) == "[{expected.join(",")}]"
   })
 }
+
+test "flying again and getting the same figure doesn't hide a warning" {
+  with_server(() => {
+    site = scene.site_with_designs(hill_m3: 100_000, ramp_m3: 90_000)
+    wrong = site.build_ramp([1800, 3600, 5400, 7200, 19_000].map(volume => (2600, Int(volume))))[4]
+    doubt = only_doubt(ramp, wrong, 10_000)
+    expect outlook(site) == (14_444, doubt)
+
+    _ = site.survey_on(5, ramp, 19_000)
+    expect outlook(site) == (14_444, doubt)
+    _ = site.survey_on(6, ramp, 19_250)
+    expect outlook(site) == (14_806, doubt)
+
+    further = site.survey_on(7, ramp, 19_501)
+    expect warnings_of(site) == only_doubt(ramp, further, 251)
+    void_survey(site, further)
+    expect warnings_of(site) == doubt
+
+    site.haul_on(4, hill, ramp, 14_444)
+    expect warnings_of(site) == "[]"
+  })
+}
+
+test "a repeat of a baseline isn't doubted, and a repeat of a later change doesn't clear it" {
+  with_server(() => {
+    site = balanced_site()
+    for day, volume in [5000, 5100] { _ = site.survey_on(day, ramp, volume) }
+    expect warnings_of(site) == "[]"
+
+    jump = site.survey_on(2, ramp, 6000)
+    _ = site.survey_on(3, ramp, 5900)
+    expect warnings_of(site) == only_doubt(ramp, jump, 900)
+  })
+}
