@@ -133,6 +133,21 @@ fn doubtful_survey(book: Book, calibration: Calibration) -> DoubtfulSurvey? {
   DoubtfulSurvey { area_id: book.area.id, survey_id: latest.id, unexplained_m3: unexplained }
 }
 
+// Flying again, with no more loads and much the same figure, neither raises nor clears a doubt.
+pub proof fn a_repeat_changes_no_doubt(before: Book, after: Book, calibration: Calibration) {
+  spec count = before.surveys.size
+
+  require count > 0 and after.surveys.size == count + 1 and identical(after.area, before.area)
+  require every i in 0..count {
+    after.surveys[i] == before.surveys[i] and identical(after.periods[i], before.periods[i])
+  }
+
+  require after.periods[count].load_count == 0
+  require -250 <= after.surveys[count].volume - before.surveys[count - 1].volume <= 250
+
+  claim doubtful_survey(after, calibration) == doubtful_survey(before, calibration)
+}
+
 fn overdraft(book: Book, calibration: Calibration) -> OverdrawnStockpile? {
   claim (result is not none) == is_overdrawn(book, calibration)
   claim if result is some(pile) { fits_area(:overdrawn_stockpile(pile), book, calibration) }
