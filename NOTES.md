@@ -3,6 +3,7 @@
 ## Open questions
 - Should a hauler see what their own loads cost? The ticket "Show what each load cost" puts `cost` on a load wherever it's shown, but a hauler could work out the rate, a price or a fee from it, which rule 14 forbids. So only engineers get `cost`, and haulers get just `distance_m`.
 - Does rule 18 cover an area's latest survey? The period after it is still open, and so is never used. I took it not to, so the period that it ends is used if some soil could explain it, until a later survey shows otherwise.
+- Should rule 20 also cover a repeat that's entered late, between two other surveys? The later of those is then measured from the repeat, as the ticket's case 6 requires, which can move it up to 250 m³ and so past a threshold. So I took the rule to be about flying again.
 
 ## Rules that must always hold
 1. No soil is recorded into, or suggested for, a fill or a tip that forbids its type, even by way of a stockpile.
@@ -24,6 +25,7 @@
 17. A load and a line of the forecast between the same two areas show the same `distance_m`.
 18. Where an area's other records are right, and each of its materials has three other periods to itself, the two periods around one wrong survey are both used or both left out, and right periods never make up for lost tickets. That's so whatever the periods' sizes, and however poor the estimates.
 19. A tip's ban changes only when its engineer sends `forbids`.
+20. A repeat that's flown after an area's other surveys neither raises nor clears a `doubtful_survey` warning, while the factors stay the same.
 
 ## Other rules
 - An engineer can't change or remove their own membership, so a site always has one. The admin sees a site only as a member of it.
@@ -56,7 +58,7 @@
 - Trips are compared by the whole metres that their lines show. A source's spare soil all goes to one tip, which is the one with the lowest id if several cost the same.
 - Each order's loose volume is rounded by itself, so a supplier's orders can add up to a little more loose volume than it has left, by about half a cubic metre each.
 - The forecast goes by each area's latest live survey, even one that it warns of.
-- It warns of that survey if its period's `unexplained_m3` is more than 250 m³ and more than a fifth of its `expected_change_m3`, ignoring both signs, whether or not the fit used the period. An area's first live survey isn't doubted if its period has no loads.
+- It warns of an area's latest live survey that isn't a repeat, if its period's `unexplained_m3` is more than 250 m³ and more than a fifth of its `expected_change_m3`, ignoring both signs, whether or not the fit used the period. An area's first live survey isn't doubted if its period has no loads.
 - It warns of a stockpile whose volume now is below zero, and of a fitted factor that differs from its estimate by more than a fifth of the estimate. A value exactly at a threshold gives no warning.
 - Warnings list areas by id, with a pile's survey before its overdraft, and then materials by id, with swell before compaction.
 - A load is at most 1,000 m³, and an area's design or survey at most 100,000,000 m³.

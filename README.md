@@ -138,9 +138,13 @@ The records can't show which of them is wrong, so a warning changes no figure. L
 
 | `code` | Fields | When | What to do |
 |-|-|-|-|
-| `doubtful_survey` | `area_id`, `survey_id`, `unexplained_m3` | An area's latest survey differs from what its period's loads explain by more than 250 m³, and by more than a fifth of what they explain. A first survey with no loads before it is exempt | Read the area's periods. The fault may be in this survey, the one before it, or the tickets between them. Have a wrong entry voided and entered again, and a missing ticket entered, or have the area flown again |
+| `doubtful_survey` | `area_id`, `survey_id`, `unexplained_m3` | An area's latest survey that isn't a repeat differs from what its period's loads explain by more than 250 m³, and by more than a fifth of what they explain. A first survey with no loads before it is exempt | Read the area's periods. The fault may be in this survey, the one before it, or the tickets between them. Have a wrong entry voided and entered again, and a missing ticket entered, or have the area flown again |
 | `overdrawn_stockpile` | `area_id`, `now_m3` | A pile's volume now is below zero. The soil that it never got shows as surplus, or hides a shortfall | Have the missing loads into the pile entered, void any out of it that are doubled, or have it surveyed |
 | `unusual_factor` | `material_id`, `factor` (`swell` or `compaction`), `estimate`, `fitted` | A fitted factor differs from its estimate by more than a fifth of the estimate | If an area was begun before its records, have a survey entered that was flown before its first load. Look for lost tickets in the periods. If the soil really behaves that way, correct the material's `estimate` |
+
+A survey is a **repeat** if it isn't its area's first live one, its period has no loads, and it's within 250 m³ of the live survey before it. So flying again and getting much the same figure keeps a warning. Volumes still go by the latest survey of all.
+
+**Flying again may leave a wrong survey in the fit,** even if the new one is right. Once you know that a survey is wrong, have it voided.
 
 Smaller errors pass unwarned. So does a wrong baseline, or an error in an earlier period, unless it sets off one of these. An empty list doesn't mean that the records are right.
 
@@ -167,6 +171,7 @@ A site can have 50 materials, 500 areas, 100,000 surveys and 1,000,000 loads, co
 - With a rate, spare soil goes to a real tip that allows its type and has a fee for it, whenever there is one. Each order is from a real supplier, at its price. A fill's orders and `unsourced_m3` add up to what it must buy.
 - With a rate, a live load's `cost` follows from its loose volume, the distance that it shows, and its price and fee, to the nearest 0.01 with halves up. It's null exactly when that price or fee is missing, and is never negative. A voided load's is 0. Without a rate, there's none.
 - Every area and material that meets a warning's rule is listed once for it, with the right figures, and no other is.
+- With the same factors, a repeat that follows an area's other surveys neither raises, clears nor changes its `doubtful_survey` warning.
 
 These proofs take the records and the fitted factors as given. **The factors themselves aren't proved,** so a forecast can keep every rule above and still be far out. Nor is it proved that a report always gets an answer.
 

@@ -2,19 +2,33 @@
 // factors in ten-thousandths.
 part of warnings
 
-// What the loads explain of the period that the latest survey ends, and what they leave.
-spec fn last_period(book: Book, calibration: Calibration) -> (Int, Int) {
-  count = book.surveys.size
-  if count == 0 { return (0, 0) }
-  start = if count == 1 { 0 } else { book.surveys[count - 2].volume.units }
-  explained = progress.exact_change(book.area, book.periods[count - 1], calibration)
-  (explained, book.surveys[count - 1].volume.units - start - explained)
+spec fn repeats(book: Book, at: Int) -> Bool {
+  0 < at < book.surveys.size
+    and book.periods[at].load_count == 0
+    and size_of(book.surveys[at].volume.units - book.surveys[at - 1].volume.units) <= 25_000
+}
+
+// Of the first `count` surveys, the position of the latest that isn't a repeat.
+spec fn judged(book: Book, count: Int) -> Int {
+  claim if count > 0 { 0 <= result < count and not repeats(book, result) }
+  claim every later in result + 1..count { repeats(book, later) }
+
+  if repeats(book, count - 1) { judged(book, count - 1) } else { count - 1 }
+}
+
+// What the loads explain of the period that the judged survey ends, and what they leave.
+spec fn judged_period(book: Book, calibration: Calibration) -> (Int, Int) {
+  if book.surveys.size == 0 { return (0, 0) }
+  at = judged(book, book.surveys.size)
+  start = if at == 0 { 0 } else { book.surveys[at - 1].volume.units }
+  explained = progress.exact_change(book.area, book.periods[at], calibration)
+  (explained, book.surveys[at].volume.units - start - explained)
 }
 
 spec fn is_doubtful(book: Book, calibration: Calibration) -> Bool {
-  (explained, unexplained) = last_period(book, calibration)
+  (explained, unexplained) = judged_period(book, calibration)
   book.area.purpose is :excavation(_, _) | :fill(_, _) | :stockpile(_)
-    and (book.surveys.size > 1 or book.periods[0].load_count != 0)
+    and (judged(book, book.surveys.size) > 0 or book.periods[0].load_count != 0)
     and size_of(unexplained) > 25_000
     and 5 * size_of(unexplained) > size_of(explained)
 }
@@ -42,9 +56,9 @@ spec fn fits_area(warning: Warning, book: Book, calibration: Calibration) -> Boo
   match warning {
     :doubtful_survey(doubt) => is_doubtful(book, calibration)
       and doubt.area_id == book.area.id
-      and book.surveys.last() is some(latest)
-      and doubt.survey_id == latest.id
-      and doubt.unexplained_m3.units == last_period(book, calibration).1
+      and book.surveys.get(judged(book, book.surveys.size)) is some(survey)
+      and doubt.survey_id == survey.id
+      and doubt.unexplained_m3.units == judged_period(book, calibration).1
     :overdrawn_stockpile(pile) => is_overdrawn(book, calibration)
       and pile.area_id == book.area.id
       and pile.now_m3.units == progress.exact_volume(book, calibration)

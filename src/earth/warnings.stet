@@ -20,7 +20,7 @@ pub data OverdrawnStockpile { area_id: Int, now_m3: Volume }
 pub data UnusualFactor { material_id: Int, factor: FactorName, estimate: Factor, fitted: Factor }
 pub type FactorName = swell | compaction
 
-// A survey is never doubted for this much or less.
+// A survey is never doubted for this much or less, and a repeat may differ by as much.
 const survey_allowance: Volume = 250
 
 // `estimates` is by material id. The warnings are in the order of `books`, and then of `estimates`.
@@ -119,8 +119,7 @@ fn doubtful_survey(book: Book, calibration: Calibration) -> DoubtfulSurvey? {
   claim if result is some(doubt) { fits_area(:doubtful_survey(doubt), book, calibration) }
 
   if book.area.purpose is :supplier(_, _) | :tip(_, _) { return none }
-  latest = try book.surveys.last()
-  index = book.surveys.size - 1
+  index = try latest_new_survey(book)
   period = book.periods[index]
   if index == 0 and period.load_count == 0 { return none }  // It's a baseline.
 
@@ -130,7 +129,22 @@ fn doubtful_survey(book: Book, calibration: Calibration) -> DoubtfulSurvey? {
     return none
   }
 
-  DoubtfulSurvey { area_id: book.area.id, survey_id: latest.id, unexplained_m3: unexplained }
+  DoubtfulSurvey { area_id: book.area.id, survey_id: book.surveys[index].id, unexplained_m3: unexplained }
+}
+
+// The position of the latest survey that isn't a repeat. A repeat only confirms the one before it,
+// so it says nothing of whether that agrees with the loads.
+fn latest_new_survey(book: Book) -> Int? {
+  claim if book.surveys.is_empty() { result is none } else { result == judged(book, book.surveys.size) }
+
+  for index in reverse 0..book.surveys.size {
+    is_repeat = index > 0
+      and book.periods[index].load_count == 0
+      and (book.surveys[index].volume - book.surveys[index - 1].volume).abs() <= survey_allowance
+    if not is_repeat { return index }
+  }
+
+  none
 }
 
 // Flying again, with no more loads and much the same figure, neither raises nor clears a doubt.
