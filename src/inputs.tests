@@ -46,3 +46,48 @@ test "a right filter still works, however it's escaped, and an empty after is th
     expect site.engineer.get("{site.path}/loads?ticket=N11").int_at("items.size") == 0
   })
 }
+
+// What README.md says that each route takes. Any other takes nothing.
+fn parameters_of(route: Str) -> List<Text> {
+  match route.trim_prefix("/sites/:site") {
+    "/loads" => ["after", "limit", "area_id", "ticket"]
+    "/surveys" => ["after", "limit", "area_id"]
+    "/accounts" | "/sites" | "/members" | "/materials" | "/areas" => ["after", "limit"]
+    else => []
+  }
+}
+
+// This finds each route by itself, including any that's added later.
+test "every list and report refuses a parameter that it doesn't take, but only to its own callers" {
+  with_server(() => {
+    site = site_with_two_loads()
+    stranger = scene.add_account("stranger").client
+    routes =
+      scenarios.served_routes().filter(((method, route)) => method == "GET" and route != "/healthz")
+    expect routes.size >= 13
+    for (_, route) in routes {
+      path = route.replace("/sites/:site", site.path).replace(":id", "{ramp}")
+      caller = if route == "/accounts" { scene.admin() } else { site.engineer }
+      for (name, value) in [
+        ("after", ""),
+        ("limit", "5"),
+        ("area_id", "{ramp}"),
+        ("ticket", "N9"),
+        ("Ticket", "N9"),
+        ("site", "1"),
+        ("id", "1"),
+        ("colour", ""),
+      ] {
+        target = "{path}?{name}={value}"
+        reply = caller.get(target)
+        if parameters_of(route).has(name) {
+          expect (target, reply.status()) == (target, 200)
+        } else {
+          expect (target, reply.status()) == (target, 400) and reply.text_at("error").contains(name)
+        }
+      }
+
+      expect not route.contains(":site") or stranger.get("{path}?colour=red").status() == 404
+    }
+  })
+}
