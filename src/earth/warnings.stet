@@ -129,13 +129,21 @@ fn doubtful_survey(book: Book, calibration: Calibration) -> DoubtfulSurvey? {
     return none
   }
 
-  DoubtfulSurvey { area_id: book.area.id, survey_id: book.surveys[index].id, unexplained_m3: unexplained }
+  DoubtfulSurvey {
+    area_id: book.area.id,
+    survey_id: book.surveys[index].id,
+    unexplained_m3: unexplained,
+  }
 }
 
 // The position of the latest survey that isn't a repeat. A repeat only confirms the one before it,
 // so it says nothing of whether that agrees with the loads.
 fn latest_new_survey(book: Book) -> Int? {
-  claim if book.surveys.is_empty() { result is none } else { result == judged(book, book.surveys.size) }
+  claim if book.surveys.is_empty() {
+    result is none
+  } else {
+    result == judged(book, book.surveys.size)
+  }
 
   for index in reverse 0..book.surveys.size {
     is_repeat = index > 0
