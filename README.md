@@ -73,7 +73,7 @@ The soil types are `topsoil`, `peat`, `clay`, `silt`, `sand`, `gravel`, `rock` a
 
 To lock someone out, replace their account's token. If they were staff, they may also have added accounts or taken others' tokens, so go through `GET /accounts` and replace those too, starting with the staff. If they knew `ADMIN_TOKEN`, first restart every copy with a new one.
 
-Lists other than reports take `limit`, and `after` from the last page's `next`. A write can be retried safely with an `idempotency-key` header. An error is `{"error": "…"}`, and a 409 also has a `code`, such as `duplicate_ticket` or one of these:
+Lists other than reports take `limit`, and `after` from the last page's `next`. An empty `after` means the first page. A list, a report or `GET /haul-rate` gives 400, naming the parameter, for one that it doesn't take, or for an empty `ticket` or `area_id`. A write can be retried safely with an `idempotency-key` header. An error is `{"error": "…"}`, and a 409 also has a `code`, such as `duplicate_ticket` or one of these:
 
 | `code` | What was refused |
 |-|-|

@@ -20,7 +20,13 @@ pub fn add_routes(edit router: http.Router<Text>) {
 
 data Account is Json, Row { id: Int, name: Text, role: Role }
 
-fn list_accounts(staff: Staff<Text>, edit tx: Tx, paging: Paging) -> Page<Account> {
+fn list_accounts(
+  staff: Staff<Text>,
+  edit tx: Tx,
+  request: http.Request,
+  paging: Paging,
+) -> Page<Account> {
+  inputs.check_list_query(request)
   tx.page<Account>(access.accounts_for_staff(staff), "id", paging.page())
 }
 

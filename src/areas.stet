@@ -103,7 +103,13 @@ fn AreaView.without_prices(self) -> AreaView {
   AreaView { id: @id, description: Flat(shown) }
 }
 
-fn list_areas(member: Member, edit tx: Tx, paging: Paging) -> Page<AreaView> {
+fn list_areas(
+  member: Member,
+  edit tx: Tx,
+  request: http.Request,
+  paging: Paging,
+) -> Page<AreaView> {
+  inputs.check_list_query(request)
   page = tx.page<AreaView>(access.areas(member), "id", paging.page())
   if access.sees_prices(member) { return page }
   Page { ..page, items: page.items.map(area => area.without_prices()) }

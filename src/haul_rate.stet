@@ -6,6 +6,7 @@ import server/row
 import server/verbs { Verbs }
 import ./access { Member }
 import ./earth/prices { Rate }
+import ./inputs
 
 pub fn add_routes(edit router: http.Router<Text>) {
   router.query("GET /sites/:site/haul-rate", show_rate)
@@ -15,7 +16,8 @@ pub fn add_routes(edit router: http.Router<Text>) {
 data RateView { per_m3_km: Rate? }
 RateView is Json { writes_null = true }
 
-fn show_rate(member: Member, edit tx: Tx) -> RateView {
+fn show_rate(member: Member, edit tx: Tx, request: http.Request) -> RateView {
+  inputs.check_no_query(request)
   RateView { per_m3_km: find(edit tx, member) }
 }
 

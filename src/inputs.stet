@@ -1,11 +1,30 @@
 // What several routes read from a request.
 import error
+import url
+import server/http
 import server/owned
 
 pub type Name = Text where 1 <= it.char_count() <= 100
 
 // Reads a list's `after` and `limit` from the query string.
 pub type Paging = owned.Wanted<500>
+
+// The library ignores a query's unknown names, so a misspelt filter would list everything. Each
+// route that answers a GET starts with one of these two.
+
+// `filters` is the names that the list takes, besides those of `Paging`.
+pub fn check_list_query(request: http.Request, filters: List<Text> = []) {
+  check_query(request, ["after", "limit"] + filters)
+}
+
+pub fn check_no_query(request: http.Request) { check_query(request, []) }
+
+fn check_query(request: http.Request, names: [Text]) {
+  query = request.target().cut('?').1 else return
+  if url.parse_query(query).first_where(sent => not names.has(sent.name)) is some(unknown) {
+    fail error.with_field(error.bad_request("it isn't a parameter of this route"), unknown.name)
+  }
+}
 
 // A phone or a drone may be a little ahead of this server.
 const clock_allowance = 5m

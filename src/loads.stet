@@ -60,13 +60,23 @@ fn StoredLoad.view(self, from: Area, to: Area, rate: Rate?) -> LoadView {
   LoadView { load: Flat(self), distance_m: figures.distance_m, cost: figures.cost }
 }
 
-data Filter is http.Query { area_id: Int? = none, ticket: Text? = none }
+type SoughtTicket = Text where not it.is_empty(), "can't be empty"
 
-fn list_loads(member: Member, edit tx: Tx, filter: Filter, paging: Paging) -> Page<LoadView> {
+data Filter { area_id: Int? = none, ticket: SoughtTicket? = none }
+Filter is http.Query { null_is_none = false }
+
+fn list_loads(
+  member: Member,
+  edit tx: Tx,
+  request: http.Request,
+  filter: Filter,
+  paging: Paging,
+) -> Page<LoadView> {
   claim if succeeds and not access.sees_prices(member) {
     every load in result.items { load.cost is none }
   }
 
+  inputs.check_list_query(request, filters: ["area_id", "ticket"])
   var rows = access.visible_loads(member)
   if filter.area_id is some(id) {
     rows = rows.where("from_area_id = {id} or to_area_id = {id}")

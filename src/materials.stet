@@ -27,7 +27,13 @@ pub data Material is Json, Row {
   estimate: Factors,
 }
 
-fn list_materials(member: Member, edit tx: Tx, paging: Paging) -> Page<Material> {
+fn list_materials(
+  member: Member,
+  edit tx: Tx,
+  request: http.Request,
+  paging: Paging,
+) -> Page<Material> {
+  inputs.check_list_query(request)
   tx.page<Material>(access.materials(member), "id", paging.page())
 }
 

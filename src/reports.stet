@@ -11,6 +11,7 @@ import ./earth/progress { Measure }
 import ./earth/forecast { Forecast }
 import ./earth/layout { Soil }
 import ./earth/warnings { Warning }
+import ./inputs
 import ./records
 
 pub fn add_routes(edit router: http.Router<Text>) {
@@ -34,7 +35,8 @@ data TotalsView is Json {
   disposed_m3: Volume,
 }
 
-fn show_totals(member: Member, edit tx: Tx) -> TotalsView {
+fn show_totals(member: Member, edit tx: Tx, request: http.Request) -> TotalsView {
+  inputs.check_no_query(request)
   totals = records.read_ledger(edit tx, member).totals
   TotalsView {
     loads: totals.load_count,
@@ -60,6 +62,7 @@ data FactorsView is Json {
 }
 
 fn show_factors(member: Member, request: http.Request) -> Items<FactorsView> {
+  inputs.check_no_query(request)
   site = records.reconcile(member, request)
   items = site.materials.map(material => {
     fitted = site.calibration.materials[material.id.value]
@@ -88,6 +91,7 @@ data ProgressView {
 ProgressView is Json { writes_null = true }
 
 fn show_progress(member: Member, request: http.Request) -> Items<ProgressView> {
+  inputs.check_no_query(request)
   site = records.reconcile(member, request)
   items = site.books.map(book => {
     now = progress.volume_now(book, site.calibration)
@@ -119,6 +123,7 @@ data PeriodView {
 PeriodView is Json { writes_null = true }
 
 fn show_periods(member: Member, request: http.Request, id: Int) -> Items<PeriodView> {
+  inputs.check_no_query(request)
   site = records.reconcile(member, request)
   book = site.books.first_where(book => book.area.id == id) else fail error.not_found()
   items = List.filled_by(book.periods.size, index => {
@@ -144,6 +149,7 @@ fn show_periods(member: Member, request: http.Request, id: Int) -> Items<PeriodV
 data ForecastView is Json { forecast: Flat<Forecast>, warnings: List<Warning> }
 
 fn show_forecast(member: Member, request: http.Request) -> ForecastView {
+  inputs.check_no_query(request)
   site = records.reconcile(member, request)
   soils = site.materials.map(material => Soil {
     material_id: material.id.value,

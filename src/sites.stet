@@ -24,13 +24,15 @@ fn add_site(staff: Staff<Text>, edit tx: Tx, new: NewSite) -> Created<Site> {
   Created(Site { id: Id<Sites>(id), name: new.name })
 }
 
-fn list_sites(caller: SignedIn<Text>, paging: Paging) -> Page<Site> {
+fn list_sites(caller: SignedIn<Text>, request: http.Request, paging: Paging) -> Page<Site> {
+  inputs.check_list_query(request)
   db.page<Site>(access.sites_of(caller), "id", paging.page())
 }
 
 data Seat is Json, Row { account_id: Int, job: Job }
 
-fn list_members(member: Member, edit tx: Tx, paging: Paging) -> Page<Seat> {
+fn list_members(member: Member, edit tx: Tx, request: http.Request, paging: Paging) -> Page<Seat> {
+  inputs.check_list_query(request)
   tx.page<Seat>(access.members(member), "account_id", paging.page())
 }
 

@@ -32,9 +32,17 @@ data SurveyView is Json, Row {
   voided_at: Moment?,
 }
 
-data Filter is http.Query { area_id: Int? = none }
+data Filter { area_id: Int? = none }
+Filter is http.Query { null_is_none = false }
 
-fn list_surveys(member: Member, edit tx: Tx, filter: Filter, paging: Paging) -> Page<SurveyView> {
+fn list_surveys(
+  member: Member,
+  edit tx: Tx,
+  request: http.Request,
+  filter: Filter,
+  paging: Paging,
+) -> Page<SurveyView> {
+  inputs.check_list_query(request, filters: ["area_id"])
   var rows = access.surveys(member)
   if filter.area_id is some(id) { rows = rows.where("area_id = {id}") }
   tx.page<SurveyView>(rows, "id", paging.page())
