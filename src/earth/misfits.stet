@@ -9,9 +9,16 @@ import ./least_squares
 // surveys say.
 pub data Reading { parts: List<(Int, F64)>, surveyed: F64, is_believable: Bool }
 
-pub fn Reading.expected(self) -> F64 { @parts.sum(part => part.1) }
+fn Reading.expected(self) -> F64 { @parts.sum(part => part.1) }
+
+pub fn Reading.is_pause(self) -> Bool { @expected() == 0 }
 
 fn Reading.ratio(self) -> F64 { @surveyed / @expected() }
+
+// The id of the material that has this period to itself.
+fn Reading.only_material(self) -> Int? {
+  if @parts is [(id, _)] and not @is_pause() { id } else { none }
+}
 
 // A wrong survey spoils two periods, and it takes three right ones to outvote those.
 const spoiled = 2
@@ -28,12 +35,12 @@ const clear_margin = 10.0
 // vote by number for each material is then right, but is at the mercy of short periods' noise. So
 // both are tried.
 pub fn find(readings: [Reading]) -> List<F64> {
-  worked = readings.filter(reading => reading.expected() > 0)
-  by_volume = Ratios { usual: ratio_by_volume(worked) }
-  by_number = Ratios { ..by_volume, own: ratios_by_number(worked) }
-  is_better = not by_number.own.is_empty()
-    and is_clearly_better(by_number.misfits(worked), than: by_volume.misfits(worked))
-  if is_better { by_number.misfits(readings) } else { by_volume.misfits(readings) }
+  (usual, own) = (ratio_by_volume(readings), ratios_by_number(readings))
+  by_volume = misfits_by(readings, _ => usual)
+  if own.is_empty() { return by_volume }
+
+  by_number = misfits_by(readings, id => own.get(id) else usual)
+  if is_clearly_better(readings, by_number, than: by_volume) { by_number } else { by_volume }
 }
 
 // Whether the first period is clearly out of line with every other, and its materials have enough
@@ -42,46 +49,53 @@ pub fn is_only_first_wrong(readings: [Reading], misfits: [F64]) -> Bool {
   [first, ..] = readings else return false
   var witnesses = Map<Int, Int>()
   for at in 1..readings.size {
-    // A shorter period's noise, and its surveys' rounding, count for more at the first's size.
-    expected = readings[at].expected()
-    scale = if expected > 0 { max(first.expected() / expected, 1) } else { 1.0 }
+    other = readings[at]
+
+    // A shorter period's noise counts for more at the first's size, and so does its surveys'
+    // rounding, which is up to one hundredth.
+    scale = if other.is_pause() { 1.0 } else { max(first.expected() / other.expected(), 1) }
     scaled_down = misfits[0].abs() / scale
     if scaled_down <= clear_margin * misfits[at].abs() { return false }
-    if scaled_down > 1 and readings[at].parts is [(id, _)] and expected > 0 {
-      witnesses.increment(id)
-    }
+    if scaled_down > 1 and other.only_material() is some(id) { witnesses.increment(id) }
   }
 
   first.parts.all(((id, _)) => (witnesses.get(id) else 0) >= quorum)
 }
 
-// `own` is by material id, and any other material has the usual ratio.
-data Ratios { usual: F64, own: Map<Int, F64> = Map() }
-
-fn Ratios.misfits(self, readings: [Reading]) -> List<F64> {
+fn misfits_by(readings: [Reading], ratio_of: fn(Int) -> F64) -> List<F64> {
   readings.map(reading => {
-    explained = reading.parts.sum(((id, expected)) => expected * (@own.get(id) else @usual))
+    explained = reading.parts.sum(((id, expected)) => expected * ratio_of(id))
     ((reading.surveyed - explained) * 100).round()
   })
 }
 
 // It's better in all but the worst periods taken together, or in the typical one.
-fn is_clearly_better(misfits: [F64], than: [F64]) -> Bool {
-  (ours, theirs) = (sorted_sizes(misfits), sorted_sizes(than))
+fn is_clearly_better(readings: [Reading], misfits: [F64], than: [F64]) -> Bool {
+  (ours, theirs) = (sorted_sizes(readings, misfits), sorted_sizes(readings, than))
   kept = ours.size - spoiled
   max(theirs[..kept].sum() - ours[..kept].sum(), median(theirs)) >= clear_margin * median(ours)
 }
 
-fn sorted_sizes(misfits: [F64]) -> List<F64> {
-  misfits.map(misfit => misfit.abs()).sorted_by(size => size)
+// Pauses are left out, since no ratio changes their misfits.
+fn sorted_sizes(readings: [Reading], misfits: [F64]) -> List<F64> {
+  var sizes = List<F64>()
+  for at, reading in readings {
+    if not reading.is_pause() { sizes.push(misfits[at].abs()) }
+  }
+
+  sizes.sort_by(size => size)
+  sizes
 }
 
 fn median(sorted: [F64]) -> F64 { sorted[(sorted.size - 1) / 2] }
 
 // The median by volume. The estimates have a vote too, which settles it between two periods of one
 // size.
-fn ratio_by_volume(worked: [Reading]) -> F64 {
-  var votes = worked.map(reading => (reading.ratio(), reading.expected()))
+fn ratio_by_volume(readings: [Reading]) -> F64 {
+  var votes = readings.filter_map(reading => {
+    if reading.is_pause() { none } else { (reading.ratio(), reading.expected()) }
+  })
+
   votes.push((1.0, least_squares.weight_of_estimate))
   votes.sort_by(vote => vote.0)
 
@@ -95,10 +109,10 @@ fn ratio_by_volume(worked: [Reading]) -> F64 {
 }
 
 // The median of the periods that each material has to itself, if it has enough of them.
-fn ratios_by_number(worked: [Reading]) -> Map<Int, F64> {
+fn ratios_by_number(readings: [Reading]) -> Map<Int, F64> {
   var votes = Map<Int, List<F64>>()
-  for reading in worked {
-    if reading.parts is [(id, _)] { votes.get_or_insert(id, []).push(reading.ratio()) }
+  for reading in readings {
+    if reading.only_material() is some(id) { votes.get_or_insert(id, []).push(reading.ratio()) }
   }
 
   votes.retain((_, ratios) => ratios.size >= quorum)

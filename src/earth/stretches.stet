@@ -17,7 +17,7 @@ const reach = 4
 pub fn group(readings: [Reading], has_baseline: Bool = false) -> List<Stretch> {
   // A pause in the work counts as one period, however often it was surveyed.
   var joins_previous = List.filled_by(readings.size, at => {
-    at > 0 and readings[at - 1].expected() == 0 and readings[at].expected() == 0
+    at > 0 and readings[at - 1].is_pause() and readings[at].is_pause()
   })
 
   parts = split(joins_previous)
