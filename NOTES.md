@@ -1,7 +1,6 @@
 # Notes
 
 ## Open questions
-- Should a hauler see what their own loads cost? The ticket "Show what each load cost" puts `cost` on a load wherever it's shown, but a hauler could work out the rate, a price or a fee from it, which rule 14 forbids. So only engineers get `cost`, and haulers get just `distance_m`.
 - Does rule 18 cover an area's latest survey? The period after it is still open, and so is never used. I took it not to, so the period that it ends is used if some soil could explain it, until a later survey shows otherwise.
 - Should rule 20 also cover a repeat that's entered late, between two other surveys? The later of those is then measured from the repeat, as the ticket's case 6 requires, which can move it up to 250 m³ and so past a threshold. So I took the rule to be about flying again.
 
@@ -31,6 +30,7 @@
 - An engineer can't change or remove their own membership, so a site always has one. The admin sees a site only as a member of it.
 - Staff are trusted with every site, since they can give themselves a token for any account but the admin's.
 - Staff who ask for a token for the admin get 409 `admin_token`, as the admin does. A member gets 403, as for any account.
+- A member who sends a bad query gets 400, even on a route that their job may not use. Anyone else still gets 404.
 - No member's use is limited. A hauler or a surveyor can use up a site's limit for good, since voided entries count, and an engineer's reports can hold up other sites.
 - Ids are consecutive across all sites, so a hauler may estimate from the gaps how many loads others have entered.
 - A ticket is unique among one hauler account's live loads on a site, ignoring case. It has no spaces. There are no firms, so two drivers' accounts can both enter one ticket, and `42` and `0042` are two tickets.
