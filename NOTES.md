@@ -1,9 +1,5 @@
 # Notes
 
-## Open questions
-- Does rule 18 cover an area's latest survey? The period after it is still open, and so is never used. I took it not to, so the period that it ends is used if some soil could explain it, until a later survey shows otherwise.
-- Should rule 20 also cover a repeat that's entered late, between two other surveys? The later of those is then measured from the repeat, as the ticket's case 6 requires, which can move it up to 250 m³ and so past a threshold. So I took the rule to be about flying again.
-
 ## Rules that must always hold
 1. No soil is recorded into, or suggested for, a fill or a tip that forbids its type, even by way of a stockpile.
 2. Soil that goes through a stockpile is excavated once and hauled twice.
@@ -47,6 +43,7 @@
 - Swell is 0.9 to 2, and compaction 0.6 to 1.5. A period whose loads and surveys imply a factor outside those is left out of the fit, unless others make up for it, and has `used_in_fit: false`. Its survey still counts for progress. One that's exactly at a limit is used, and the fitted factors are the best ones within the limits.
 - Others make up for a period if they cancel more than half of its error, as they do after a survey that was too high or too low. They can be up to four periods before and after it, and a pause with no loads counts as one. These periods are then used or left out as a whole. The surveys before an area's first load are only its baseline.
 - The period after a baseline is left out if its error is over ten times every other period's, and each of its materials has three others to itself, since the baseline may be wrong. A shorter period's error, and its rounding to 0.01 m³, are first scaled up to its size.
+- The period that an area's latest survey ends is used if some soil could explain it, even if that survey is wrong, until a later survey shows otherwise.
 - A period's error is measured against the area's other periods, and not against the estimates. A material that has at least three periods to itself goes by their median, if that explains the area's periods clearly better than one median by volume for all materials. Otherwise that one is used.
 - A survey has no stated accuracy. Errors that are comparable to the work between flights can't always be told from lost tickets, and may bias a factor.
 - The engineer's estimate of a factor counts as much as 200 bank m³ of measurements.
@@ -55,10 +52,12 @@
 - A write that's repeated with its `idempotency-key` gets its first reply, even if its engineer has since been given another job. That shows only the prices or the rate that the request itself has. A repeated load's reply has the `distance_m` that it had then, even if an area has since been moved.
 - A load from a supplier straight to a tip costs both the price and the fee, and its `cost` is null if either is missing. Until the site has a rate, even a voided load has no `cost`.
 - A supplier's live loads count against its stock wherever they went, and even if they're from before the stock was entered.
-- Trips are compared by the whole metres that their lines show. A source's spare soil all goes to one tip, which is the one with the lowest id if several cost the same.
+- With a rate, trips are compared by the whole metres that their lines show. Without one, a fraction of a metre counts too.
+- A source's spare soil all goes to one tip, which is the one with the lowest id if several cost the same.
 - Each order's loose volume is rounded by itself, so a supplier's orders can add up to a little more loose volume than it has left, by about half a cubic metre each.
 - The forecast goes by each area's latest live survey, even one that it warns of.
 - It warns of an area's latest live survey that isn't a repeat, if its period's `unexplained_m3` is more than 250 m³ and more than a fifth of its `expected_change_m3`, ignoring both signs, whether or not the fit used the period. An area's first live survey isn't doubted if its period has no loads.
+- A repeat that's entered late, between two other surveys, is what the later one is then measured from. That can move its figure by up to 250 m³, and so raise or clear its warning.
 - It warns of a stockpile whose volume now is below zero, and of a fitted factor that differs from its estimate by more than a fifth of the estimate. A value exactly at a threshold gives no warning.
 - Warnings list areas by id, with a pile's survey before its overdraft, and then materials by id, with swell before compaction.
 - A load is at most 1,000 m³, and an area's design or survey at most 100,000,000 m³.
