@@ -1,13 +1,11 @@
 import random
 import ./layout { AreaVolume }
-import ./ledger { Ledger, Load }
-import ./samples { book_of, clay, cut, estimates, fill, load, pile, sand }
+import ./ledger { Load }
+import ./samples { after_loads, book_of, clay, cut, estimates, fill, load, pile, sand }
 import ./soil { LoadVolume }
 
 fn calibrated(books: [Book], loads: [Load]) -> Calibration {
-  var ledger = Ledger(books)
-  for each_load in loads { ledger.record(each_load) }
-  calibrate(ledger.books.values(), estimates())
+  calibrate(after_loads(books, loads), estimates())
 }
 
 test "loads that no survey has closed teach nothing" {
@@ -209,7 +207,7 @@ test "a swell that's exactly at a limit is learned from, and one just past it is
 type Step = Int where 3 <= it <= 6
 
 // A swell is 0.9, 1.2, 1.5 or 1.8, so the bank volume is in thirtieths, and has no exact decimal.
-test "so is a compaction, of one material or of two" (
+test "a compaction that's exactly at a limit is learned from, of one material or of two" (
   parts: [(Multiple, Step); 2],
   is_mixed: Bool,
 ) {
@@ -233,9 +231,9 @@ test "periods at the limits count as evidence, and leave the factors at the limi
     (22, 16.5, Factors { swell: 2, compaction: 1.5 }),
   ]
   for (loose, compacted, factors) in cases {
-    var ledger = Ledger([book_of(cut(1, clay), [(5, 11)]), book_of(fill(2), [(5, compacted)])])
-    ledger.record(load(1, 2, loose, at: 1))
-    expect calibrate(ledger.books.values(), Map.of_pairs([(1, factors)])).materials[1]
+    surveyed = [book_of(cut(1, clay), [(5, 11)]), book_of(fill(2), [(5, compacted)])]
+    books = after_loads(surveyed, [load(1, 2, loose, at: 1)])
+    expect calibrate(books, Map.of_pairs([(1, factors)])).materials[1]
       == Fitted { factors, swell_evidence: loose, compaction_evidence: loose }
   }
 }

@@ -1,11 +1,11 @@
 import ./layout { AreaVolume }
-import ./ledger { Ledger, Load }
-import ./samples { book_of, clay, cut, estimates, fill, load, pile, sand, supplier, tip }
+import ./ledger { Load }
+import ./samples {
+  after_loads, book_of, clay, cut, estimates, fill, load, pile, sand, supplier, tip,
+}
 
 fn forecast_after(books: [Book], loads: [Load] = []) -> Forecast {
-  var ledger = Ledger(books)
-  for each_load in loads { ledger.record(each_load) }
-  now = ledger.books.values()
+  now = after_loads(books, loads)
   forecast(now, [clay, sand], calibration.calibrate(now, estimates()))
 }
 
@@ -96,15 +96,11 @@ test "whatever was recorded, the fill that forbids clay is offered none, and all
     fill(3, [], designs[2]),
     fill(4, [:clay], designs[3]),
   ]
-  var ledger =
-    Ledger(areas.map(area => book_of(area, [(1, measured[area.id][0]), (3, measured[area.id][1])])))
-  for trip in trips {
-    if layout.trip_refusal(areas[trip.from], areas[trip.to + 2]) is none {
-      ledger.record(load(trip.from, trip.to + 2, trip.loose, trip.at))
-    }
-  }
-
-  books = ledger.books.values()
+  made = trips.filter(trip => layout.trip_refusal(areas[trip.from], areas[trip.to + 2]) is none)
+  books = after_loads(
+    areas.map(area => book_of(area, [(1, measured[area.id][0]), (3, measured[area.id][1])])),
+    made.map(trip => load(trip.from, trip.to + 2, trip.loose, trip.at)),
+  )
   fitted = calibration.calibrate(books, estimates())
   found = forecast(books, [clay, sand], fitted)
   expect found.hauls.all(haul => haul.to_area_id != 4 or haul.from_area_id == 1)

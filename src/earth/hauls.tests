@@ -1,14 +1,4 @@
-import ./layout { Coordinate, Soil }
-import ./samples { clay, cut, estimates, fill, sand, supplier }
-import ./soil { SoilType }
-
-fn source(id: Int, soil: Soil, available: u32, x: Coordinate = 0) -> Source {
-  Source { area: cut(id, soil, x: x), factors: estimates()[soil.material_id], available }
-}
-
-fn need(id: Int, wanted: u32, forbids: List<SoilType> = [], x: Coordinate = 0) -> Need {
-  Need { area: fill(id, forbids, x: x), wanted }
-}
+import ./samples { clay, cut, estimates, fill, need, sand, source, supplier }
 
 fn moves(found: Plan) -> List<(Int, Int, Int)> {
   found.hauls.map(haul => (Int(haul.source), Int(haul.need), Int(haul.amount)))
@@ -51,7 +41,7 @@ test "the largest amounts go the longest way" {
   expect moves(plan([bulky], [far])) == [(0, 0, 100_000_000)]
 }
 
-test "so do a full site's, though all of that hauling adds up to more than an Int" {
+test "a full site's largest amounts go the longest way, though their hauling is more than an Int" {
   bulky = Factors { swell: 2, compaction: 0.6 }
   sources = List.filled_by(250, i => Source {
     area: Area { ..cut(i, clay), x: -10_000_000, y: -10_000_000 },

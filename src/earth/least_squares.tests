@@ -87,7 +87,7 @@ test "no nudge lowers the error, unless it's past a limit" (measured: List<([u16
 }
 
 // Each mixture could be real, but they disagree, which drives many of the factors to a limit.
-test "nor does one when believable mixtures contradict each other" (seed: u64) {
+test "no nudge lowers the error when believable mixtures contradict each other" (seed: u64) {
   var rng = random.new(seed)
   count = [2, 3, 4, 6, 50][rng.below(5)]
   var mixtures = List<Mixture>()

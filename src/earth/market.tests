@@ -1,11 +1,11 @@
 import ./layout { AreaVolume }
-import ./ledger { Ledger, Load }
-import ./samples { book_of, clay, cut, estimates, fill, load, pile, sand, supplier, tip }
+import ./ledger { Load }
+import ./samples {
+  after_loads, book_of, clay, cut, estimates, fill, load, pile, sand, supplier, tip,
+}
 
 fn market_of(areas: [Area], loads: [Load] = [], rate: Rate = 0.5) -> Market {
-  var ledger = Ledger(areas.map(area => book_of(area)))
-  for each_load in loads { ledger.record(each_load) }
-  books = ledger.books.values()
+  books = after_loads(areas.map(area => book_of(area)), loads)
   Market(books, calibration.calibrate(books, estimates()), rate)
 }
 

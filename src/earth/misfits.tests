@@ -17,7 +17,7 @@ test "short periods that are mostly noise don't outvote long ones, however many 
     == [80, -80, 110, 50, 140, 0, 50]
 }
 
-test "nor do they set the ratio of a material that's otherwise mixed" {
+test "short periods that are mostly noise don't set the ratio of a material that's otherwise mixed" {
   alone =
     [90.0, 120, -70].map(surveyed => Reading { parts: [(2, 10)], surveyed, is_believable: false })
   mixed = [1000.0, 1100, 900].map(surveyed => {

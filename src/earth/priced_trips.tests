@@ -1,16 +1,8 @@
 import random
 import ./layout { Coordinate, Soil }
 import ./market { Supplier }
-import ./samples { clay, cut, estimates, fill, sand, supplier, tip }
+import ./samples { clay, estimates, need, sand, source, supplier, tip }
 import ./soil { SoilType }
-
-fn source(id: Int, soil: Soil, available: u32, x: Coordinate = 0) -> Source {
-  Source { area: cut(id, soil, x: x), factors: estimates()[soil.material_id], available }
-}
-
-fn need(id: Int, wanted: u32, forbids: List<SoilType> = [], x: Coordinate = 0) -> Need {
-  Need { area: fill(id, forbids, x: x), wanted }
-}
 
 fn seller(id: Int, soil: Soil, price: Price, available: Int?, x: Coordinate = 0) -> Supplier {
   Supplier {
@@ -72,7 +64,7 @@ fn spent(is_clay: Bool, charge: Int, from: Int, to: Int) -> Int {
   (2 * charge + (from - to).abs()) * if is_clay { 130 } else { 108 }
 }
 
-// The ticket's aims, each to be as low as it can: the negated volume of the site's own soil that's
+// The three aims, each to be as low as it can: the negated volume of the site's own soil that's
 // placed, the volume with no tip or no supplier, and the cost.
 type Score = (Int, Int, Int)
 
@@ -209,7 +201,7 @@ fn any_dump(edit rng: random.Rng) -> Dump {
 }
 
 // Generated sites are mostly sparse, so their aims seldom pull against each other.
-test "nor on sites whose every figure is drawn evenly" {
+test "no other plan does better by the three aims, on sites whose every figure is drawn evenly" {
   set_time_limit(120s)
   var rng = random.new(1), none_yet = List<Int>()
   for _ in 0..1000 {

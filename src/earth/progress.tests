@@ -1,15 +1,15 @@
 import ./calibration { Fitted }
 import ./layout { AreaVolume }
-import ./ledger { Ledger, Load }
-import ./samples { book_of, clay, cut, estimates, fill, hour, load, pile, sand, supplier, tip }
+import ./ledger { Load }
+import ./samples {
+  after_loads, book_of, clay, cut, estimates, fill, hour, load, pile, sand, supplier, tip,
+}
 import ./soil { Factors, LoadVolume }
 
 // Each area's volume now and what remains, with the factors held at their estimates.
 fn standing(books: [Book], loads: [Load]) -> List<(Volume, Volume?)> {
-  var ledger = Ledger(books)
-  for each_load in loads { ledger.record(each_load) }
   unfitted = calibration.calibrate([], estimates())
-  ledger.books.map((_, book) => {
+  after_loads(books, loads).map(book => {
     now = volume_now(book, unfitted)
     (now, remaining(book.area, now))
   })
@@ -60,12 +60,12 @@ test "each area stands where its latest survey and the later loads put it" (
   }
 
   made = trips.filter(trip => layout.trip_refusal(areas[trip.from], areas[trip.to]) is none)
-  var ledger = Ledger(areas.map(area => book_of(area, surveys[area.id])))
-  for trip in made {
+  loads = made.map(trip => {
     leaving = load(trip.from, trip.to, trip.loose, trip.left)
-    ledger.record(Load { ..leaving, arrived_at: hour(trip.left + trip.hours_on_road) })
-  }
+    Load { ..leaving, arrived_at: hour(trip.left + trip.hours_on_road) }
+  })
 
+  books = after_loads(areas.map(area => book_of(area, surveys[area.id])), loads)
   known = calibration.calibrate([], Map.of_pairs([(1, factors[0]), (2, factors[1])]))
   for id in 0..6 {
     (surveyed_at, surveyed) = surveys[id].last() else (-1, 0)
@@ -87,7 +87,7 @@ test "each area stands where its latest survey and the later loads put it" (
     }
 
     // Each of the two materials is rounded to the nearest hundredth.
-    now = volume_now(ledger.books[id], known)
+    now = volume_now(books[id], known)
     expect (F64(now) - model).abs() < 0.0101
     expect remaining(areas[id], now) == match id {
       0 => some(designs[0] - now)

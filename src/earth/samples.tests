@@ -1,6 +1,7 @@
-// Soils and areas for the tests in this folder.
+// Soils, areas and records for the tests in this folder.
 import ./book { Book, Survey }
-import ./ledger { Load }
+import ./hauls { Need, Source }
+import ./ledger { Ledger, Load }
 import ./layout { Area, AreaVolume, Coordinate, Offer, Soil }
 import ./prices { Price }
 import ./soil { Factors, LoadVolume, SoilType }
@@ -51,6 +52,14 @@ pub fn tip(
   Area { id, x, y: 0, purpose: :tip(forbids, Map.of_pairs(fees)) }
 }
 
+pub fn source(id: Int, soil: Soil, available: u32, x: Coordinate = 0) -> Source {
+  Source { area: cut(id, soil, x: x), factors: estimates()[soil.material_id], available }
+}
+
+pub fn need(id: Int, wanted: u32, forbids: List<SoilType> = [], x: Coordinate = 0) -> Need {
+  Need { area: fill(id, forbids, x: x), wanted }
+}
+
 pub fn hour(n: Int) -> Moment { Moment.epoch() + 1h * n }
 
 // Each survey is an hour, which is also its id, and a volume.
@@ -71,4 +80,11 @@ pub fn load(from: Int, to: Int, loose: LoadVolume, at: Int) -> Load {
     left_at: hour(at),
     arrived_at: hour(at),
   }
+}
+
+// The books with these loads entered in them.
+pub fn after_loads(books: [Book], loads: [Load]) -> List<Book> {
+  var ledger = Ledger(books)
+  for each_load in loads { ledger.record(each_load) }
+  ledger.books.values()
 }

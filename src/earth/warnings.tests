@@ -1,6 +1,5 @@
 import ./calibration { Fitted }
-import ./ledger { Ledger }
-import ./samples { book_of, clay, cut, estimates, fill, load }
+import ./samples { after_loads, book_of, clay, cut, estimates, fill, load }
 
 test "a factor is unusual only if it's more than a fifth of its estimate away, either way" {
   estimate = Factors { swell: 1.25, compaction: 1 }
@@ -20,9 +19,8 @@ test "a factor is unusual only if it's more than a fifth of its estimate away, e
 }
 
 test "a survey is doubted though the fit used its period" {
-  var ledger = Ledger([book_of(cut(1, clay)), book_of(fill(2), [(2, 9000), (4, 10_400)])])
-  for at in List.filled(20, 1) + [3, 3] { ledger.record(load(1, 2, 650, at)) }
-  books = ledger.books.values()
+  loads = (List.filled(20, 1) + [3, 3]).map(at => load(1, 2, 650, at))
+  books = after_loads([book_of(cut(1, clay)), book_of(fill(2), [(2, 9000), (4, 10_400)])], loads)
   fit = calibration.calibrate(books, estimates())
   expect fit.has_used(books[1], 1)
   expect find(books, estimates(), fit)
