@@ -3,7 +3,8 @@
 import keys
 import server/scenarios
 import server/two_worlds
-import ./scene { Trip, join, lay_out, with_server }
+import ./scene { Trip, join, lay_out, noon, with_server }
+import ./test_area { TestArea }
 
 with scenarios
 with Keys, KeyChecks = scene.fake_keys()
@@ -38,7 +39,7 @@ test "a rival and a surveyor can't tell what a hauler has carried" {
     )
 
     _ = rival.post("{site.path}/loads", trip.body())
-    _ = site.survey(at.bank, "2027-02-01T12:00:00Z", 9)
+    _ = site.survey(at.bank, noon, 9)
     worlds.also_get(["{site.path}/loads?ticket=T2", "{site.path}/loads?area_id={at.core}&limit=1"])
   })
 }
@@ -50,7 +51,7 @@ test "a hauler can't tell what a surveyor has measured" {
     _ = worlds.secretly_either(
       owner: site.surveyor,
       outsiders: [site.hauler],
-      () => site.survey(at.bank, "2027-02-01T12:00:00Z", 900),
+      () => site.survey(at.bank, noon, 900),
       () => site.survey(at.clay_cut, "2027-01-01T12:00:00Z", 5),
     )
 
@@ -61,24 +62,20 @@ test "a hauler can't tell what a surveyor has measured" {
 test "a hauler and a surveyor can't tell a site's prices, stocks or rate" {
   set_time_limit(5m)
   (priced, plain) = each(
-    (`"kind":"tip","fees":{"clay":8}`, `"kind":"tip"`),
-    (
-      `"kind":"supplier","material_id":1,"price":4,"stock_m3":1`,
-      `"kind":"supplier","material_id":1`,
-    ),
+    (TestArea.tip("Trader").charging([("clay", 8)]), TestArea.tip("Trader")),
+    (TestArea.supplier("Trader", 1, price: 4, stock_m3: 1), TestArea.supplier("Trader", 1)),
   )
   two_worlds.run(with_server, except: for_others, worlds => {
     (site, at) = lay_out()
-    (path, start) = ("{site.path}/areas", `{"name":"Trader","x":0,"y":0,`)
     id = worlds
       .secretly_either(
         owner: site.engineer,
         outsiders: [site.hauler, site.surveyor],
         () => {
-          expect site.engineer.put("{site.path}/haul-rate", `{"per_m3_km":0.5}`).status() == 200
-          site.engineer.post(path, "{start}{priced}}")
+          site.set_rate(0.5)
+          site.post_area(priced)
         },
-        () => site.engineer.post(path, "{start}{plain}}"),
+        () => site.post_area(plain),
       )
       .int_at("id")
 

@@ -2,6 +2,7 @@ import keys
 import tasks
 import server/scenarios
 import ./scene { Trip, open_site, with_server }
+import ./test_area { TestArea }
 
 with scenarios
 with Keys, KeyChecks = scene.fake_keys()
@@ -34,20 +35,20 @@ test "an area has just the fields of its kind" {
   with_server(() => {
     site = open_site()
     _ = site.add_material("clay")
-    for fields in [
-      `"kind":"fill","design_m3":1`,
-      `"kind":"fill","forbids":[]`,
-      `"kind":"fill","design_m3":1,"forbids":["caly"]`,
-      `"kind":"fill","design_m3":1,"forbids":["clay","clay"]`,
-      `"kind":"fill","design_m3":-1,"forbids":[]`,
-      `"kind":"excavation","design_m3":1`,
-      `"kind":"stockpile","material_id":1,"forbids":[]`,
-      `"kind":"tip","material_id":1`,
-      `"kind":"tip","forbids":["clay","clay"]`,
-      `"kind":"supplier","material_id":1,"forbids":[]`,
+    (fill, tip) = (TestArea.fill("A", 1), TestArea.tip("A"))
+    for area in [
+      TestArea { ..fill, forbids: none },
+      TestArea { ..fill, design_m3: none },
+      fill.forbidding(["caly"]),
+      fill.forbidding(["clay", "clay"]),
+      TestArea.fill("A", -1),
+      TestArea { ..TestArea.excavation("A", 1, 1), material_id: none },
+      TestArea.stockpile("A", 1).forbidding([]),
+      TestArea { ..tip, material_id: 1 },
+      tip.forbidding(["clay", "clay"]),
+      TestArea.supplier("A", 1).forbidding([]),
     ] {
-      body = "\{\"name\":\"A\",\"x\":0,\"y\":0,{fields}}"
-      expect site.engineer.post("{site.path}/areas", body).status() == 400
+      expect site.post_area(area).status() == 400
     }
   })
 }
@@ -56,12 +57,12 @@ test "prices are refused out of range, with a third decimal, or on the wrong kin
   with_server(() => {
     site = open_site()
     _ = site.add_material("clay")
-    (tip, supplier) = (`"kind":"tip"`, `"kind":"supplier","material_id":1`)
-    ids = Map.of_pairs([
-      (tip, site.add_area("Tip", tip)),
-      (supplier, site.add_area("Pit", supplier)),
-    ])
-    for (kind, fields) in [
+    (tip, supplier) = (TestArea.tip("A"), TestArea.supplier("A", 1))
+    ids = Map.of(
+      [tip, supplier],
+      area => (area.kind, site.add_area(TestArea { ..area, name: area.kind })),
+    )
+    for (area, fields) in [
       (tip, `"fees":{"clay":8.005}`),
       (tip, `"fees":{"clay":-0.01}`),
       (tip, `"fees":{"clay":10000.01}`),
@@ -78,41 +79,41 @@ test "prices are refused out of range, with a third decimal, or on the wrong kin
       (supplier, `"price":10000.01`),
       (supplier, `"stock_m3":-1`),
       (supplier, `"stock_m3":100000000.01`),
-      (`"kind":"fill","design_m3":1,"forbids":[]`, `"fees":{"clay":8}`),
-      (`"kind":"stockpile","material_id":1`, `"stock_m3":4`),
-      (`"kind":"excavation","material_id":1,"design_m3":1`, `"price":4`),
+      (TestArea.fill("A", 1), `"fees":{"clay":8}`),
+      (TestArea.stockpile("A", 1), `"stock_m3":4`),
+      (TestArea.excavation("A", 1, 1), `"price":4`),
     ] {
-      body = "\{\"name\":\"A\",\"x\":0,\"y\":0,{kind},{fields}}"
+      body = area.body_with(fields)
       expect (fields, site.engineer.post("{site.path}/areas", body).status()) == (fields, 400)
-      if ids.get(kind) is some(id) {
+      if ids.get(area.kind) is some(id) {
         expect (fields, site.engineer.put("{site.path}/areas/{id}", body).status()) == (fields, 400)
       }
     }
   })
 }
 
+// The reply that shows this as a site's first area.
+fn as_shown(area: TestArea) -> Text { `{"id":1,` + area.body().trim_prefix("\{") }
+
 test "only the engineer sees an area's prices, and those that a revision leaves out are removed" {
   with_server(() => {
     site = open_site()
     _ = site.add_material("clay")
-    (plain, prices) = each(
-      (
-        `"kind":"tip","x":0,"y":0,"forbids":["peat"]`,
-        `"fees":{"clay":0.00,"contaminated":10000.00}`,
-      ),
-      (`"kind":"supplier","x":0,"y":0,"material_id":1`, `"price":10000.00,"stock_m3":100000000.00`),
+    (tip, supplier) = (TestArea.tip("A").forbidding(["peat"]), TestArea.supplier("A", 1))
+    (plain, priced) = each(
+      (tip, tip.charging([("clay", 0), ("contaminated", 10_000)])),
+      (supplier, TestArea { ..supplier, price: 10_000, stock_m3: 100_000_000 }),
     )
     path = "{site.path}/areas"
-    (with_prices, without) = ("\"name\":\"A\",{plain},{prices}}", "\"name\":\"A\",{plain}}")
-    expect site.engineer.post(path, "\{{with_prices}").body == "\{\"id\":1,{with_prices}"
-    expect site.engineer.get(path).json_at("items.0") == "\{\"id\":1,{with_prices}"
+    expect site.post_area(priced).body == as_shown(priced)
+    expect site.engineer.get(path).json_at("items.0") == as_shown(priced)
     for other in [site.hauler, site.surveyor] {
-      expect other.get(path).json_at("items.0") == "\{\"id\":1,{without}"
+      expect other.get(path).json_at("items.0") == as_shown(plain)
     }
 
-    for revision in [without, with_prices] {
-      expect site.engineer.put("{path}/1", "\{{revision}").status() == 200
-      expect site.engineer.get(path).json_at("items.0") == "\{\"id\":1,{revision}"
+    for revision in [plain, priced] {
+      site.revise(1, revision)
+      expect site.engineer.get(path).json_at("items.0") == as_shown(revision)
     }
   })
 }
@@ -122,13 +123,10 @@ test "an area's material is one of its site's, and neither it nor the kind chang
     (site, other) = (open_site(), open_site("Dam"))
     expect [site.add_material("clay"), site.add_material("sand"), other.add_material("rock")]
       == [1, 2, 3]
-    (path, pile) =
-      ("{site.path}/areas", `{"name":"P","kind":"stockpile","x":0,"y":0,"material_id":1}`)
-    expect site.engineer.post(path, pile.replace("1", "3")).text_at("code") == "unknown_material"
-    expect site.engineer.post(path, pile).status() == 201
-    expect site.engineer.put("{path}/1", pile.replace("1", "2")).text_at("code") == "fixed_field"
-    expect site.engineer.put("{path}/1", pile.replace("stockpile", "supplier")).text_at("code")
-      == "fixed_field"
+    expect site.post_area(TestArea.stockpile("P", 3)).text_at("code") == "unknown_material"
+    expect site.post_area(TestArea.stockpile("P", 1)).status() == 201
+    expect site.put_area(1, TestArea.stockpile("P", 2)).text_at("code") == "fixed_field"
+    expect site.put_area(1, TestArea.supplier("P", 1)).text_at("code") == "fixed_field"
   })
 }
 
@@ -136,65 +134,59 @@ test "changing a tip's fee doesn't lift its ban" {
   with_server(() => {
     site = open_site()
     _ = site.add_material("contaminated")
-    works = site.add_area("Works", `"kind":"excavation","material_id":1,"design_m3":1000`)
-    quarry = site.add_area("Quarry", `"kind":"tip","forbids":["contaminated"],"fees":{"clay":8}`)
-    (list, path) = ("{site.path}/areas", "{site.path}/areas/{quarry}")
-    dearer = `{"name":"Quarry","kind":"tip","x":0,"y":0,"fees":{"clay":9}`
-    trip = Trip { from: works, to: quarry }
-    for ending in ["}", `,"forbids":null}`] {
-      expect site.engineer.put(path, dearer + ending).status() == 400
+    works = site.add_area(TestArea.excavation("Works", 1, 1000))
+    dearer = TestArea.tip("Quarry").charging([("clay", 9)])
+    quarry = site.add_area(dearer.charging([("clay", 8)]).forbidding(["contaminated"]))
+    (list, trip) = ("{site.path}/areas", Trip { from: works, to: quarry })
+    for ban in [Ban.left_out, Ban.null] {
+      expect site.put_area(quarry, ban.on(dearer)).status() == 400
       expect site.engineer.get(list).json_at("items.1.fees.clay") == "8.00"
       expect site.haul(trip).text_at("code") == "forbidden_soil"
     }
 
-    expect site.engineer.put(path, dearer + `,"forbids":["contaminated"]}`).status() == 200
+    site.revise(quarry, dearer.forbidding(["contaminated"]))
     expect site.engineer.get(list).json_at("items.1.fees.clay") == "9.00"
     expect site.haul(trip).text_at("code") == "forbidden_soil"
 
-    expect site.engineer.put(path, dearer + `,"forbids":[]}`).status() == 200
+    site.revise(quarry, dearer.forbidding([]))
     expect site.haul(trip).status() == 201
-    expect site.engineer.put(path, dearer + "}").status() == 200
+    site.revise(quarry, dearer)
   })
 }
 
-// The JSON of an area that forbids these, or that leaves the field out.
-fn forbidding(kind: Str, forbids: Str?, x: Int = 0) -> Text {
-  field = if forbids is some(types) { ",\"forbids\":{types}" } else { "" }
-  "\{\"name\":\"A\",\"x\":{x},\"y\":0,{kind}{field}}"
-}
-
-const tip_kind: Str = `"kind":"tip"`
-
+// The ways to send an area's `forbids`.
 type Ban = left_out | null | nothing | peat | peat_and_rock
 
-table Ban.json(self) -> Str? {
-  :left_out      => none
-  :null          => "null"
-  :nothing       => "[]"
-  :peat          => `["peat"]`
-  :peat_and_rock => `["peat","rock"]`
+fn Ban.on(self, area: TestArea) -> TestArea {
+  match self {
+    :left_out => TestArea { ..area, forbids: none }
+    :null => TestArea { ..area, forbids: some(none) }
+    :nothing => area.forbidding([])
+    :peat => area.forbidding(["peat"])
+    :peat_and_rock => area.forbidding(["peat", "rock"])
+  }
 }
 
 fn Ban.is_sent(self) -> Bool { self is not :left_out | :null }
 
 test "an area's ban changes only when forbids is sent, and a refused revision changes nothing" {
-  kind = each(tip_kind, `"kind":"fill","design_m3":1`)
+  area = each(TestArea.tip("A"), TestArea.fill("A", 1))
+  is_tip = area.kind == "tip"
   with_server(() => {
     site = open_site()
     list = "{site.path}/areas"
-    expect site.engineer.post(list, forbidding(kind, "[]")).status() == 201
-    for was in Ban.all.filter(ban => ban.is_sent() or kind == tip_kind) {
+    id = site.add_area(area.forbidding([]))
+    for was in Ban.all.filter(ban => ban.is_sent() or is_tip) {
       for sent in Ban.all {
-        for step in [Ban.nothing, was] {
-          expect site.engineer.put("{list}/1", forbidding(kind, step.json())).status() == 200
-        }
+        for step in [Ban.nothing, was] { site.revise(id, step.on(area)) }
 
         before = site.engineer.get(list).body
-        status = site.engineer.put("{list}/1", forbidding(kind, sent.json(), x: 5)).status()
+        revision = sent.on(area).at(5, 0)
+        status = site.put_area(id, revision).status()
         after = site.engineer.get(list)
         if sent.is_sent() {
-          expect status == 200 and after.json_at("items.0.forbids") == sent.json()
-        } else if kind == tip_kind and was is not :peat | :peat_and_rock {
+          expect status == 200 and after.json_at("items.0") == as_shown(revision)
+        } else if is_tip and was is not :peat | :peat_and_rock {
           expect status == 200 and not after.contains("forbids")
         } else {
           expect (was, sent, status, after.body) == (was, sent, 400, before)
@@ -206,16 +198,15 @@ test "an area's ban changes only when forbids is sent, and a refused revision ch
 
 test "a ban isn't lifted by revisions that are sent at the same time" {
   with_server(() => {
-    site = open_site()
-    list = "{site.path}/areas"
-    expect site.engineer.post(list, forbidding(tip_kind, none)).status() == 201
+    (site, tip) = (open_site(), TestArea.tip("A"))
+    id = site.add_area(tip)
     banning = each(0..4)
     statuses = tasks.map_index(4, i => {
       ban: Ban = if i == banning { :peat } else { :left_out }
-      site.engineer.put("{list}/1", forbidding(tip_kind, ban.json(), x: i)).status()
+      site.put_area(id, ban.on(tip).at(i, 0)).status()
     })
 
     expect statuses[banning] == 200
-    expect site.engineer.get(list).contains("peat")
+    expect site.engineer.get("{site.path}/areas").contains("peat")
   })
 }

@@ -5,6 +5,7 @@ import server/db { Db }
 import server/scenarios
 import server/test_db
 import ./scene { Trip, lay_out, with_server }
+import ./test_area { TestArea }
 
 with scenarios
 with Keys, KeyChecks = scene.fake_keys()
@@ -29,12 +30,11 @@ test "the route and the database take the same trips, and every report can read 
     (site, at) = lay_out()
     till =
       site.engineer.post("{site.path}/materials", `{"name":"till","soil_type":"clay"}`).int_at("id")
-    pile = `"kind":"stockpile","material_id":`
-    till_pile = site.add_area("till pile", "{pile}{till}")
-    second_pile = site.add_area("second clay pile", "{pile}1")
-    clay_pit = site.add_area("clay pit", `"kind":"supplier","material_id":1`)
-    tip = site.add_area("tip", `"kind":"tip"`)
-    sand_tip = site.add_area("sand tip", `"kind":"tip","forbids":["clay"]`)
+    till_pile = site.add_area(TestArea.stockpile("till pile", till))
+    second_pile = site.add_area(TestArea.stockpile("second clay pile", 1))
+    clay_pit = site.add_area(TestArea.supplier("clay pit", 1))
+    tip = site.add_area(TestArea.tip("tip"))
+    sand_tip = site.add_area(TestArea.tip("sand tip").forbidding(["clay"]))
     destinations = Map.of_pairs([
       (at.clay_cut, Set.of([at.clay_pile, second_pile, at.bank, tip])),
       (at.sand_cut, Set.of([at.bank, at.core, tip, sand_tip])),
@@ -91,7 +91,7 @@ test "the database refuses a hauler's ticket a second time, in either case" {
 test "the database keeps bans and prices to their kinds of area, and a fee from a forbidden type" {
   with_server(() => {
     (site, at) = lay_out()
-    tip = site.add_area("tip", `"kind":"tip","fees":{"clay":8}`)
+    tip = site.add_area(TestArea.tip("tip").charging([("clay", 8)]))
     expect is_stored("update area set forbids = array['sand'] where id = {tip}")
     expect not is_stored("update area set forbids = array['sand', 'clay'] where id = {tip}")
     expect not is_stored("update area set price = 1 where id = {tip}")

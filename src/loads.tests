@@ -1,7 +1,8 @@
 import keys
 import tasks
-import server/scenarios { Reply, kill, start }
+import server/scenarios { kill, start }
 import ./scene { Trip, join, lay_out, with_server }
+import ./test_area { TestArea }
 
 with scenarios
 with Keys, KeyChecks = scene.fake_keys()
@@ -88,33 +89,28 @@ test "a fill gets none of a type that it forbids, even through a stockpile" {
   })
 }
 
-const bank_without_clay: Str =
-  `{"name":"Bank","kind":"fill","x":0,"y":0,"design_m3":900,"forbids":["clay"]}`
-
-fn forbid_clay(site: scene.TestSite, id: Int) -> Reply {
-  site.engineer.put("{site.path}/areas/{id}", bank_without_clay)
-}
+const bank_without_clay = TestArea.fill("Bank", 900).forbidding(["clay"])
 
 test "no revision makes a recorded load forbidden, or removes its area" {
   with_server(() => {
     (site, at) = lay_out()
     expect site.haul(Trip { from: at.clay_cut, to: at.bank }).status() == 201
     expect site.haul(Trip { ticket: "T2", from: at.sand_cut, to: at.core }).status() == 201
-    expect forbid_clay(site, at.bank).status() == 409
+    expect site.put_area(at.bank, bank_without_clay).status() == 409
     expect site.engineer.put("{site.path}/materials/2", `{"name":"sand","soil_type":"clay"}`)
         .status()
       == 409
     expect site.engineer.delete("{site.path}/areas/{at.bank}").status() == 409
 
     expect site.hauler.post("{site.path}/loads/1/void", "").status() == 204
-    expect forbid_clay(site, at.bank).status() == 200
+    expect site.put_area(at.bank, bank_without_clay).status() == 200
   })
 }
 
 test "a tip gets none of a type that it forbids, and no revision makes its loads forbidden" {
   with_server(() => {
     (site, at) = lay_out()
-    tip = site.add_area("Tip", `"kind":"tip","forbids":["clay"]`)
+    tip = site.add_area(TestArea.tip("Tip").forbidding(["clay"]))
     expect site.hauler.get("{site.path}/areas").json_at("items.5.forbids") == `["clay"]`
     for from in [at.clay_cut, at.clay_pile] {
       expect site.haul(Trip { from, to: tip }).text_at("code") == "forbidden_soil"
@@ -122,7 +118,7 @@ test "a tip gets none of a type that it forbids, and no revision makes its loads
 
     expect site.haul(Trip { from: at.sand_cut, to: tip }).status() == 201
     (path, body) = each(
-      ("{site.path}/areas/{tip}", `{"name":"Tip","kind":"tip","x":0,"y":0,"forbids":["sand"]}`),
+      ("{site.path}/areas/{tip}", TestArea.tip("Tip").forbidding(["sand"]).body()),
       ("{site.path}/materials/2", `{"name":"sand","soil_type":"clay"}`),
     )
     expect site.engineer.put(path, body).text_at("code") == "forbidden_soil"
@@ -135,10 +131,7 @@ test "when a load races a ban on its soil, just one of them wins" {
   with_server(() => {
     (site, at) = lay_out()
     (to, banned) = if each(false, true) {
-      (
-        site.add_area("Tip", `"kind":"tip"`),
-        `{"name":"Tip","kind":"tip","x":0,"y":0,"forbids":["clay"]}`,
-      )
+      (site.add_area(TestArea.tip("Tip")), TestArea.tip("Tip").forbidding(["clay"]))
     } else {
       (at.bank, bank_without_clay)
     }
@@ -146,7 +139,7 @@ test "when a load races a ban on its soil, just one of them wins" {
     ban = each(0, 1)
     statuses = tasks.map_index(2, i => {
       reply = if i == ban {
-        site.engineer.put("{site.path}/areas/{to}", banned)
+        site.put_area(to, banned)
       } else {
         site.haul(Trip { from: at.clay_cut, to })
       }

@@ -2,7 +2,8 @@ import server/access_test { Customer }
 import server/request_search
 import server/scenarios
 import server/test_db
-import ./scene { TestSite, Trip, add_account, admin, join, lay_out, with_server }
+import ./scene { TestSite, Trip, add_account, admin, join, lay_out, noon, with_server }
+import ./test_area { TestArea }
 
 with scenarios
 with Keys, KeyChecks = scene.fake_keys()
@@ -21,23 +22,18 @@ fn busy_site(name: Str) -> TestSite {
   (site, at) = lay_out(name)
   _ = site.haul(Trip { ticket: "{name}-1", from: at.clay_cut, to: at.clay_pile })
   _ = site.haul(Trip { ticket: "{name}-2", from: at.clay_pile, to: at.bank })
-  _ = site.survey(at.clay_cut, "2027-02-01T12:00:00Z", 10)
-  _ = site.survey(at.bank, "2027-02-01T12:00:00Z", 9)
-  _ = site.engineer.put("{site.path}/haul-rate", `{"per_m3_km":0.5}`)
-
-  revised = `{"name":"NAME bank","kind":"fill","x":0,"y":0,"design_m3":950,"forbids":["peat"]}`
-  _ = site.engineer.put("{site.path}/areas/{at.bank}", revised.replace("NAME", name))
+  _ = site.survey(at.clay_cut, noon, 10)
+  _ = site.survey(at.bank, noon, 9)
+  site.set_rate(0.5)
+  site.revise(at.bank, TestArea.fill("{name} bank", 950).forbidding(["peat"]))
   site
 }
 
 fn trading_site(name: Str) -> TestSite {
   site = busy_site(name)
   gravel = site.add_material("gravel")
-  _ = site.add_area("{name} tip", `"kind":"tip","forbids":["peat"],"fees":{"clay":8}`)
-  _ = site.add_area(
-    "{name} pit",
-    `"kind":"supplier","price":4,"stock_m3":100,"material_id":` + "{gravel}",
-  )
+  _ = site.add_area(TestArea.tip("{name} tip").forbidding(["peat"]).charging([("clay", 8)]))
+  _ = site.add_area(TestArea.supplier("{name} pit", gravel, price: 4, stock_m3: 100))
   site
 }
 

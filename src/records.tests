@@ -27,7 +27,7 @@ test "a report that takes several reads shows the site as it was at one moment" 
   with_server(() => {
     (site, at) = lay_out()
     expect site.survey(at.bank, "2027-01-01T12:00:00Z", 50).status() == 201
-    expect site.engineer.put("{site.path}/haul-rate", `{"per_m3_km":1}`).status() == 200
+    site.set_rate(1)
     with db.Pool = db.new_pool(), Db = test_db.of_scene() {
       db.transaction(tx => tx.execute("""
         insert into load (site_id, hauler_id, ticket, from_area_id, to_area_id, loose_m3, left_at, arrived_at)

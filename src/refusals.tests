@@ -2,12 +2,11 @@ import json
 import keys
 import server/scenarios { Reply, TestClient, fill_in_path, served_routes }
 import server/test_db
-import ./scene { TestSite, Trip, admin, balanced_site, hill, pile, ramp, with_server }
+import ./scene { TestSite, Trip, admin, balanced_site, hill, noon, pile, ramp, with_server }
+import ./test_area { TestArea }
 
 with scenarios
 with Keys, KeyChecks = scene.fake_keys()
-
-const noon: Str = "2027-02-01T12:00:00Z"
 
 // Returns the code and the words of a 409 that has changed nothing.
 fn refusal_of(send: fn() -> Reply) -> (Text, Text) {
@@ -17,17 +16,13 @@ fn refusal_of(send: fn() -> Reply) -> (Text, Text) {
   (reply.text_at("code"), reply.text_at("error"))
 }
 
-fn fill_body(name: Str, forbids: Str) -> Text {
-  `{"name":"NAME","kind":"fill","x":0,"y":0,"design_m3":9000,"forbids":["TYPE"]}`
-    .replace("NAME", name)
-    .replace("TYPE", forbids)
-}
+const ramp_area = TestArea.fill("Ramp", 9000).forbidding(["peat"])
 
 test "a name that's in use is refused in plain words" {
   with_server(() => {
     site = balanced_site()
     sand = site.add_material("sand")
-    expect refusal_of(() => site.engineer.put("/sites/1/areas/{ramp}", fill_body("Hill", "peat")))
+    expect refusal_of(() => site.put_area(ramp, TestArea { ..ramp_area, name: "Hill" }))
       == ("name_taken", "Another area has that name.")
 
     renamed = `{"name":"Till","soil_type":"sand"}`
@@ -41,7 +36,7 @@ test "a revision that would forbid a live load is refused in plain words" {
     site = balanced_site()
     _ = site.haul(Trip { from: hill, to: ramp })
     for (path, body) in [
-      ("/sites/1/areas/2", fill_body("Ramp", "clay")),
+      ("/sites/1/areas/2", ramp_area.forbidding(["clay"]).body()),
       ("/sites/1/materials/1", `{"name":"Till","soil_type":"peat"}`),
     ] {
       expect refusal_of(() => site.engineer.put(path, body))
@@ -99,10 +94,10 @@ fn writes(site: TestSite) -> List<Write> {
   )
   areas = names.flat_map(
     name => [
-      fill_body(name, "peat"),
-      fill_body(name, "clay"),
-      `{"name":"NAME","kind":"stockpile","x":0,"y":0,"material_id":1}`.replace("NAME", name),
-      `{"name":"NAME","kind":"stockpile","x":0,"y":0,"material_id":99}`.replace("NAME", name),
+      TestArea { ..ramp_area, name }.body(),
+      TestArea { ..ramp_area, name }.forbidding(["clay"]).body(),
+      TestArea.stockpile(name, 1).body(),
+      TestArea.stockpile(name, 99).body(),
     ].list()
   )
   trips = ids.flat_map(from => ids.map(to => Trip { from, to }.body()))
@@ -167,7 +162,7 @@ test "each route's conflicts have just the codes that are listed for it" {
   set_time_limit(5m)
   with_server(() => {
     site = balanced_site()
-    _ = site.add_area("Bog", "\"kind\":\"supplier\",\"material_id\":{site.add_material("peat")}")
+    _ = site.add_area(TestArea.supplier("Bog", site.add_material("peat")))
     _ = site.haul(Trip { from: hill, to: ramp })
     _ = site.survey(pile, noon, 0)
 

@@ -1,7 +1,8 @@
 import keys
 import tasks
 import server/scenarios
-import ./scene { Trip, lay_out, with_server }
+import ./scene { Trip, lay_out, noon, with_server }
+import ./test_area { TestArea }
 
 with scenarios
 with Keys, KeyChecks = scene.fake_keys()
@@ -30,8 +31,6 @@ test "only the engineer reads a report" {
     }
   })
 }
-
-const noon: Str = "2027-02-01T12:00:00Z"
 
 test "the factors follow the surveys, and go back when those are voided" {
   with_server(() => {
@@ -138,7 +137,7 @@ test "each load is in one period at each end, though loads and surveys come at o
 test "the forecast suggests hauls, and what to dispose of and to buy" {
   with_server(() => {
     (site, _) = lay_out()
-    forecast = site.engineer.get("{site.path}/forecast")
+    forecast = site.forecast()
     expect forecast.text_at("outcome") == "surplus_and_shortfall"
     expect forecast.json_at("hauls")
       == `[{"from_area_id":1,"to_area_id":4,"material_id":1,"loose_m3":1300,"compacted_m3":900,"distance_m":300},`
@@ -152,8 +151,8 @@ test "the forecast suggests hauls, and what to dispose of and to buy" {
 test "bought and dumped soil reaches the totals, the progress and the forecast" {
   with_server(() => {
     (site, at) = lay_out()
-    pit = site.add_area("Pit", `"kind":"supplier","material_id":2`)
-    tip = site.add_area("Tip", `"kind":"tip"`)
+    pit = site.add_area(TestArea.supplier("Pit", 2))
+    tip = site.add_area(TestArea.tip("Tip"))
     _ = site.haul(Trip { ticket: "T1", from: pit, to: at.core, loose: 56 })
     _ = site.haul(Trip { ticket: "T2", from: at.clay_cut, to: tip, loose: 130 })
     _ = site.haul(Trip { ticket: "T3", from: at.clay_cut, to: at.clay_pile, loose: 26 })
@@ -166,7 +165,7 @@ test "bought and dumped soil reaches the totals, the progress and the forecast" 
       == ["1880.00", "500.00", "26.00", "900.00", "554.00", "null", "null"]
 
     // The pile is nearer to the bank than the cut is, so it's the cut's clay that's spare.
-    forecast = site.engineer.get("{site.path}/forecast")
+    forecast = site.forecast()
     expect forecast.json_at("to_dispose") == `[{"area_id":1,"material_id":1,"loose_m3":1170}]`
     expect forecast.json_at("to_buy")
       == `[{"area_id":5,"compacted_m3":94,"choices":[{"material_id":2,"loose_m3":114}]}]`
@@ -176,14 +175,13 @@ test "bought and dumped soil reaches the totals, the progress and the forecast" 
 test "the forecast follows a fill that's moved, and a material whose type is corrected" {
   with_server(() => {
     (site, at) = lay_out()
-    moved = `{"name":"Core","kind":"fill","x":700,"y":400,"design_m3":600,"forbids":["clay"]}`
-    expect site.engineer.put("{site.path}/areas/{at.core}", moved).status() == 200
-    expect site.engineer.get("{site.path}/forecast").json_at("hauls.1")
+    site.revise(at.core, TestArea.fill("Core", 600).forbidding(["clay"]).at(700, 400))
+    expect site.forecast().json_at("hauls.1")
       == `{"from_area_id":2,"to_area_id":5,"material_id":2,"loose_m3":560,"compacted_m3":460,"distance_m":500}`
 
     corrected = `{"name":"sand","soil_type":"clay"}`
     expect site.engineer.put("{site.path}/materials/2", corrected).status() == 200
-    forecast = site.engineer.get("{site.path}/forecast")
+    forecast = site.forecast()
     expect forecast.int_at("hauls.size") == 1 and forecast.int_at("hauls.0.to_area_id") == at.bank
     expect forecast.json_at("to_buy") == `[{"area_id":5,"compacted_m3":600,"choices":[]}]`
   })

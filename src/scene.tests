@@ -6,8 +6,10 @@ import server/db { Schema }
 import server/scenarios { Reply, TestClient, as_user }
 import server/test_db
 import ./database
+import ./earth/prices { Rate }
 import ./earth/soil { Volume }
 import ./main as server
+import ./test_area { TestArea }
 
 const admin_token: Str = "the admin's token for tests"
 
@@ -54,18 +56,30 @@ pub fn open_site(name: Str = "Bypass") -> TestSite {
   }
 }
 
-// Each of these returns the new row's id.
-
+// This and `add_area` return the new row's id.
 pub fn TestSite.add_material(self, soil_type: Str) -> Int {
   body = json.object().put("name", soil_type).put("soil_type", soil_type).finish()
   @engineer.post("{@path}/materials", body).int_at("id")
 }
 
-// `fields` is the JSON members that depend on the area's kind.
-pub fn TestSite.add_area(self, name: Str, fields: Str, x: Int = 0) -> Int {
-  body = "\{\"name\":{json.quote(name)},\"x\":{x},\"y\":0,{fields}}"
-  @engineer.post("{@path}/areas", body).int_at("id")
+pub fn TestSite.add_area(self, area: TestArea) -> Int { @post_area(area).int_at("id") }
+
+pub fn TestSite.post_area(self, area: TestArea) -> Reply {
+  @engineer.post("{@path}/areas", area.body())
 }
+
+pub fn TestSite.put_area(self, id: Int, area: TestArea) -> Reply {
+  @engineer.put("{@path}/areas/{id}", area.body())
+}
+
+pub fn TestSite.revise(self, id: Int, area: TestArea) { expect @put_area(id, area).status() == 200 }
+
+pub fn TestSite.set_rate(self, per_m3_km: Rate) {
+  body = json.object().put("per_m3_km", per_m3_km).finish()
+  expect @engineer.put("{@path}/haul-rate", body).status() == 200
+}
+
+pub fn TestSite.forecast(self) -> Reply { @engineer.get("{@path}/forecast") }
 
 // The ids of a small site's areas. The core is a fill that forbids clay, and the bank takes
 // anything.
@@ -74,17 +88,12 @@ pub data Layout { clay_cut: Int, sand_cut: Int, clay_pile: Int, bank: Int, core:
 pub fn lay_out(name: Str = "Bypass") -> (TestSite, Layout) {
   site = open_site(name)
   (clay, sand) = (site.add_material("clay"), site.add_material("sand"))
-  cut = `"kind":"excavation","design_m3":`
   layout = Layout {
-    clay_cut: site.add_area("{name} clay cut", "{cut}2000,\"material_id\":{clay}", x: 0),
-    sand_cut: site.add_area("{name} sand cut", "{cut}500,\"material_id\":{sand}", x: 1000),
-    clay_pile: site.add_area(
-      "{name} pile",
-      "\"kind\":\"stockpile\",\"material_id\":{clay}",
-      x: 100,
-    ),
-    bank: site.add_area("{name} bank", `"kind":"fill","design_m3":900,"forbids":[]`, x: 300),
-    core: site.add_area("{name} core", `"kind":"fill","design_m3":600,"forbids":["clay"]`, x: 600),
+    clay_cut: site.add_area(TestArea.excavation("{name} clay cut", clay, 2000)),
+    sand_cut: site.add_area(TestArea.excavation("{name} sand cut", sand, 500).at(1000, 0)),
+    clay_pile: site.add_area(TestArea.stockpile("{name} pile", clay).at(100, 0)),
+    bank: site.add_area(TestArea.fill("{name} bank", 900).at(300, 0)),
+    core: site.add_area(TestArea.fill("{name} core", 600).forbidding(["clay"]).at(600, 0)),
   }
 
   (site, layout)
@@ -98,13 +107,13 @@ pub const pile = 3
 // The clay Till from the excavation Hill would just finish the fill Ramp. Pile is for Till.
 pub fn balanced_site() -> TestSite { site_with_designs(hill_m3: 10_000, ramp_m3: 9000) }
 
-pub fn site_with_designs(hill_m3: Int, ramp_m3: Int) -> TestSite {
+pub fn site_with_designs(hill_m3: Volume, ramp_m3: Volume) -> TestSite {
   site = open_site()
   _ = site.engineer.post("{site.path}/materials", `{"name":"Till","soil_type":"clay"}`)
   ids = [
-    site.add_area("Hill", `"kind":"excavation","material_id":1,"design_m3":` + "{hill_m3}"),
-    site.add_area("Ramp", `"kind":"fill","forbids":["peat"],"design_m3":` + "{ramp_m3}"),
-    site.add_area("Pile", `"kind":"stockpile","material_id":1`),
+    site.add_area(TestArea.excavation("Hill", 1, hill_m3)),
+    site.add_area(TestArea.fill("Ramp", ramp_m3).forbidding(["peat"])),
+    site.add_area(TestArea.stockpile("Pile", 1)),
   ]
   expect ids == [hill, ramp, pile]
   site
@@ -128,6 +137,9 @@ pub Trip is json.Json {
 pub fn Trip.body(self) -> Text { json.encode(self) }
 
 pub fn TestSite.haul(self, trip: Trip) -> Reply { @hauler.post("{@path}/loads", trip.body()) }
+
+// This is after a `Trip`'s usual times.
+pub const noon: Str = "2027-02-01T12:00:00Z"
 
 pub fn survey_body(area_id: Int, flown_at: Str, volume: Volume) -> Text {
   json.object().put("area_id", area_id).put("flown_at", flown_at).put("volume_m3", volume).finish()

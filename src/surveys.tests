@@ -1,12 +1,11 @@
 import keys
 import tasks
 import server/scenarios
-import ./scene { join, lay_out, survey_body, with_server }
+import ./scene { join, lay_out, noon, survey_body, with_server }
+import ./test_area { TestArea }
 
 with scenarios
 with Keys, KeyChecks = scene.fake_keys()
-
-const noon: Str = "2027-02-01T12:00:00Z"
 
 test "only a surveyor enters a survey, and only they or the engineer void it" {
   with_server(() => {
@@ -46,6 +45,6 @@ test "an impossible survey is refused" {
     expect site.survey(at.bank, "2072-02-01T12:00:00Z", 90).text_at("code") == "bad_time"
     expect site.survey(at.bank, noon, -1).status() == 400
     expect site.survey(99, noon, 90).text_at("code") == "unknown_area"
-    expect site.survey(site.add_area("Tip", `"kind":"tip"`), noon, 90).text_at("code") == "off_site"
+    expect site.survey(site.add_area(TestArea.tip("Tip")), noon, 90).text_at("code") == "off_site"
   })
 }

@@ -2,14 +2,13 @@
 import keys
 import server/scenarios
 import ./earth/soil { Volume }
-import ./scene { TestSite, Trip, balanced_site, hill, pile, ramp, with_server }
+import ./scene { TestSite, Trip, balanced_site, hill, noon, pile, ramp, with_server }
+import ./test_area { TestArea }
 
 with scenarios
 with Keys, KeyChecks = scene.fake_keys()
 
-// Loads move on the morning of the first of these days.
-const first_day: Str = "2027-02-01T12:00:00Z"
-const next_day: Str = "2027-02-02T12:00:00Z"
+const next_noon: Str = "2027-02-02T12:00:00Z"
 
 fn send_loads(site: TestSite, count: Int, from: Int, to: Int) {
   for n in 0..count {
@@ -23,7 +22,7 @@ fn void_survey(site: TestSite, id: Int) {
 
 // The surplus, less any shortfall, and the warnings.
 fn outlook(site: TestSite) -> (Int, Text) {
-  forecast = site.engineer.get("{site.path}/forecast")
+  forecast = site.forecast()
   (
     forecast.int_at("surplus_loose_m3") - forecast.int_at("shortfall_compacted_m3"),
     forecast.json_at("warnings"),
@@ -40,11 +39,11 @@ test "a mistyped survey is doubted, and so is the next one, until it's voided" {
   with_server(() => {
     site = balanced_site()
     send_loads(site, 2, hill, ramp)
-    _ = site.survey(hill, first_day, 1000)
-    mistyped = site.survey(ramp, first_day, 9000).int_at("id")
+    _ = site.survey(hill, noon, 1000)
+    mistyped = site.survey(ramp, noon, 9000).int_at("id")
     expect outlook(site) == (11_700, only_doubt(ramp, mistyped, 8100))
 
-    again = site.survey(ramp, next_day, 900).int_at("id")
+    again = site.survey(ramp, next_noon, 900).int_at("id")
     expect outlook(site) == (0, only_doubt(ramp, again, -8100))
 
     void_survey(site, mistyped)
@@ -56,11 +55,11 @@ test "a survey is doubted only if it's out by more than a fifth of its loads" {
   with_server(() => {
     site = balanced_site()
     send_loads(site, 2, hill, pile)
-    at_limit = site.survey(pile, first_day, 1560).int_at("id")
+    at_limit = site.survey(pile, noon, 1560).int_at("id")
     expect warnings_of(site) == "[]"
 
     void_survey(site, at_limit)
-    past = site.survey(pile, first_day, 1560.01).int_at("id")
+    past = site.survey(pile, noon, 1560.01).int_at("id")
     expect warnings_of(site) == only_doubt(pile, past, 260.01)
   })
 }
@@ -70,12 +69,12 @@ test "a survey is doubted only if it's out by more than 250 m3" {
     site = balanced_site()
     send_loads(site, 1, hill, pile)
     for volume in [900, 400] {
-      at_limit = site.survey(pile, first_day, Volume(volume)).int_at("id")
+      at_limit = site.survey(pile, noon, Volume(volume)).int_at("id")
       expect warnings_of(site) == "[]"
       void_survey(site, at_limit)
     }
 
-    past = site.survey(pile, first_day, 399.99).int_at("id")
+    past = site.survey(pile, noon, 399.99).int_at("id")
     expect warnings_of(site) == only_doubt(pile, past, -250.01)
   })
 }
@@ -83,10 +82,10 @@ test "a survey is doubted only if it's out by more than 250 m3" {
 test "a baseline isn't doubted, but a later change with no loads is" {
   with_server(() => {
     site = balanced_site()
-    baseline = site.survey(ramp, first_day, 2000).int_at("id")
+    baseline = site.survey(ramp, noon, 2000).int_at("id")
     expect warnings_of(site) == "[]"
 
-    later = site.survey(ramp, next_day, 2300).int_at("id")
+    later = site.survey(ramp, next_noon, 2300).int_at("id")
     expect warnings_of(site) == only_doubt(ramp, later, 300)
 
     void_survey(site, baseline)
@@ -97,8 +96,8 @@ test "a baseline isn't doubted, but a later change with no loads is" {
 test "the latest survey is the last that was flown, and not the last that was entered" {
   with_server(() => {
     site = balanced_site()
-    latest = site.survey(hill, next_day, 300).int_at("id")
-    _ = site.survey(hill, first_day, 0)
+    latest = site.survey(hill, next_noon, 300).int_at("id")
+    _ = site.survey(hill, noon, 0)
     expect warnings_of(site) == only_doubt(hill, latest, 300)
   })
 }
@@ -118,7 +117,7 @@ test "a fill that was begun before its records has an unusual factor, until it h
   with_server(() => {
     site = balanced_site()
     send_loads(site, 10, hill, ramp)
-    _ = site.survey(ramp, first_day, 6500)
+    _ = site.survey(ramp, noon, 6500)
     expect warnings_of(site)
       == `[{"code":"unusual_factor","material_id":1,"factor":"compaction","estimate":0.9000,"fitted":1.2846}]`
 
@@ -131,23 +130,21 @@ test "areas are listed by id, and then materials, with every warning that each h
   with_server(() => {
     site = balanced_site()
     sand = site.add_material("sand")
-    dune =
-      site.add_area("Dune", "\"kind\":\"excavation\",\"material_id\":{sand},\"design_m3\":9000")
-    tip = site.add_area("Tip", `"kind":"tip"`)
+    dune = site.add_area(TestArea.excavation("Dune", sand, 9000))
+    tip = site.add_area(TestArea.tip("Tip"))
     send_loads(site, 10, dune, tip)
     send_loads(site, 10, hill, ramp)
     send_loads(site, 1, pile, tip)
-    _ = site.survey(dune, first_day, 3300)
+    _ = site.survey(dune, noon, 3300)
     _ = site.survey(pile, "2027-01-01T12:00:00Z", 0)
     _ = site.survey(pile, "2027-01-02T12:00:00Z", 300)
-    _ = site.survey(ramp, first_day, 4500)
-    _ = site.survey(hill, first_day, 3300)
-    _ = site.survey(dune, next_day, 3000)
+    _ = site.survey(ramp, noon, 4500)
+    _ = site.survey(hill, noon, 3300)
+    _ = site.survey(dune, next_noon, 3000)
 
     // A row that's been revised may be stored after the others.
     _ = site.engineer.put("{site.path}/materials/1", `{"name":"Clay","soil_type":"clay"}`)
-    moved = `{"name":"Pile","kind":"stockpile","x":5,"y":0,"material_id":1}`
-    _ = site.engineer.put("{site.path}/areas/{pile}", moved)
+    site.revise(pile, TestArea.stockpile("Pile", 1).at(5, 0))
 
     // Each estimate counts as 200 m3, so the clay's swell is (6500 + 200 * 1.3) / (3300 + 200).
     expected = [

@@ -2,6 +2,7 @@
 import keys
 import server/scenarios
 import ./scene { TestSite, hill, ramp, site_with_designs, with_server }
+import ./test_area { TestArea }
 
 with scenarios
 with Keys, KeyChecks = scene.fake_keys()
@@ -18,7 +19,7 @@ fn expect_true_balance(site: TestSite) {
   expect site.engineer.get("{site.path}/factors").json_at("items.0.fitted")
     == `{"swell":1.3000,"compaction":0.9000}`
   expect left_out(site, hill) == [] and left_out(site, ramp) == []
-  forecast = site.engineer.get("{site.path}/forecast")
+  forecast = site.forecast()
   expect (forecast.text_at("outcome"), forecast.json_at("warnings")) == ("balanced", "[]")
 }
 
@@ -39,7 +40,7 @@ test "a late first flight that's wrong is undone by the next, or by flying again
   })
 }
 
-test "so is one of an excavation" {
+test "an excavation's late first flight that's wrong is undone by the next" {
   with_server(() => {
     site = site_with_designs(hill_m3: 100_000, ramp_m3: 90_000)
     _ = site.build_ramp([(13_000, 9000)] + later_periods)
@@ -48,7 +49,7 @@ test "so is one of an excavation" {
   })
 }
 
-test "so is one that ends a long period in mid-season" {
+test "a wrong survey that ends a long period in mid-season is undone by the next" {
   with_server(() => {
     site = site_with_designs(hill_m3: 100_000, ramp_m3: 90_000)
     _ = site.build_ramp([
@@ -68,7 +69,7 @@ test "a wrong baseline leaves out the period after it" {
     site = site_with_designs(hill_m3: 100_000, ramp_m3: 90_000)
     _ = site.build_ramp([(0, 0), (0, 1800), (13_000, 9000)] + later_periods)
     expect left_out(site, ramp) == [0, 1, 2]
-    expect site.engineer.get("{site.path}/forecast").text_at("outcome") == "balanced"
+    expect site.forecast().text_at("outcome") == "balanced"
   })
 }
 
@@ -82,7 +83,7 @@ type MixedDay = (Int, Int, Int, Int, Int)
 fn after_mixed_days(later_days: List<MixedDay>) -> (List<Int>, Text, Int) {
   site = site_with_designs(hill_m3: 100_000, ramp_m3: 200_000)
   expect site.add_material("rock") == 2
-  crag = site.add_area("Crag", `"kind":"excavation","material_id":2,"design_m3":100000`, x: 2000)
+  crag = site.add_area(TestArea.excavation("Crag", 2, 100_000).at(2000, 0))
   days: List<MixedDay> = [(26_000, 0, 20_000, 0, 18_000)] + later_days
   for day, (till, stone, of_hill, of_crag, of_ramp) in days {
     site.haul_on(day, hill, ramp, till)
@@ -97,7 +98,7 @@ fn after_mixed_days(later_days: List<MixedDay>) -> (List<Int>, Text, Int) {
   (
     left_out(site, ramp),
     factors.json_at("items.1.fitted.compaction"),
-    site.engineer.get("{site.path}/forecast").int_at("surplus_loose_m3"),
+    site.forecast().int_at("surplus_loose_m3"),
   )
 }
 
