@@ -25,6 +25,15 @@ test "only staff list the accounts, a page at a time, with nothing of their toke
   })
 }
 
+test "only staff hand out tokens, and a new token ends the last one" {
+  with_server(() => {
+    ann = scene.add_account("ann").client
+    expect ann.post("/accounts/2/token", "").status() == 403
+    expect admin().post("/accounts/2/token", "").status() == 201
+    expect ann.post("/accounts/2/token", "").status() == 401
+  })
+}
+
 test "nobody is given a token for the admin" {
   with_server(() => {
     sam = scene.add_account("Sam", "staff").client

@@ -2,20 +2,11 @@ import server/access_test { Customer }
 import server/request_search
 import server/scenarios
 import server/test_db
-import ./scene { TestSite, Trip, add_account, admin, join, lay_out, noon, with_server }
+import ./scene { TestSite, Trip, join, lay_out, noon, with_server }
 import ./test_area { TestArea }
 
 with scenarios
 with Keys, KeyChecks = scene.fake_keys()
-
-test "only staff hand out tokens, and a new token ends the last one" {
-  with_server(() => {
-    ann = add_account("ann").client
-    expect ann.post("/accounts/2/token", "").status() == 403
-    expect admin().post("/accounts/2/token", "").status() == 201
-    expect ann.post("/accounts/2/token", "").status() == 401
-  })
-}
 
 // A site that has one of everything but a tip and a supplier.
 fn busy_site(name: Str) -> TestSite {

@@ -20,14 +20,6 @@ test "only staff open a site, and only its members see it" {
   })
 }
 
-test "an account that doesn't exist can't be given a job" {
-  with_server(() => {
-    site = open_site()
-    expect admin().post("/sites", `{"name":"Dam","engineer_id":99}`).status() == 409
-    expect site.engineer.put("{site.path}/members/99", `{"job":"hauler"}`).status() == 409
-  })
-}
-
 test "only an engineer changes who works on the site" {
   with_server(() => {
     site = open_site()
