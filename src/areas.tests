@@ -36,19 +36,24 @@ test "an area has just the fields of its kind" {
     site = open_site()
     _ = site.add_material("clay")
     (fill, tip) = (TestArea.fill("A", 1), TestArea.tip("A"))
-    for area in [
-      TestArea { ..fill, forbids: none },
-      TestArea { ..fill, design_m3: none },
-      fill.forbidding(["caly"]),
-      fill.forbidding(["clay", "clay"]),
-      TestArea.fill("A", -1),
-      TestArea { ..TestArea.excavation("A", 1, 1), material_id: none },
-      TestArea.stockpile("A", 1).forbidding([]),
-      TestArea { ..tip, material_id: 1 },
-      tip.forbidding(["clay", "clay"]),
-      TestArea.supplier("A", 1).forbidding([]),
+    (pile, supplier) = (TestArea.stockpile("A", 1), TestArea.supplier("A", 1))
+    for (area, words) in [
+      (TestArea { ..fill, forbids: none }, "forbids is needed"),
+      (TestArea { ..fill, design_m3: none }, "design_m3 is needed"),
+      (fill.forbidding(["caly"]), "forbids"),
+      (fill.forbidding(["clay", "clay"]), "names a type twice"),
+      (TestArea.fill("A", -1), "design_m3"),
+      (TestArea { ..TestArea.excavation("A", 1, 1), material_id: none }, "material_id is needed"),
+      (pile.forbidding([]), "only for a fill or a tip"),
+      (TestArea { ..pile, design_m3: 1 }, "design_m3 is needed"),
+      (TestArea { ..tip, material_id: 1 }, "material_id is needed"),
+      (tip.forbidding(["clay", "clay"]), "names a type twice"),
+      (supplier.forbidding([]), "only for a fill or a tip"),
+      (supplier.charging([]), "only for a tip"),
+      (TestArea { ..tip, stock_m3: 1 }, "only for a supplier"),
     ] {
-      expect site.post_area(area).status() == 400
+      reply = site.post_area(area)
+      expect reply.status() == 400 and reply.text_at("error").contains(words)
     }
   })
 }

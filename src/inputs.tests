@@ -47,6 +47,23 @@ test "a right filter still works, however it's escaped, and an empty after is th
   })
 }
 
+test "a bad query is refused after a stranger is, and before a member in the wrong job" {
+  with_server(() => {
+    site = balanced_site()
+    stranger = scene.add_account("stranger").client
+    for (caller, target, status) in [
+      (site.hauler, "totals", 403),
+      (site.hauler, "totals?x=1", 400),
+      (site.surveyor, "loads", 403),
+      (site.surveyor, "loads?tiket=N9", 400),
+      (stranger, "totals?x=1", 404),
+      (stranger, "loads?ticket=", 404),
+    ] {
+      expect (target, caller.get("{site.path}/{target}").status()) == (target, status)
+    }
+  })
+}
+
 // What README.md says that each route takes. Any other takes nothing.
 fn parameters_of(route: Str) -> List<Text> {
   match route.trim_prefix("/sites/:site") {

@@ -16,6 +16,10 @@ test "a material starts from its type's usual factors, until the engineer gives 
     expect site.engineer.put("{path}/1", tested).status() == 200
     expect site.hauler.get(path).json_at("items.0")
       == `{"id":1,"name":"Till","soil_type":"clay","estimate":{"swell":1.2200,"compaction":0.9500}}`
+
+    // A revision replaces all of it.
+    expect site.engineer.put("{path}/1", `{"name":"Till","soil_type":"clay"}`).status() == 200
+    expect site.hauler.get(path).json_at("items.0.estimate") == added.json_at("estimate")
   })
 }
 

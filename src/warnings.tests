@@ -192,3 +192,27 @@ test "a repeat of a baseline isn't doubted, and a repeat of a later change doesn
     expect warnings_of(site) == only_doubt(ramp, jump, 900)
   })
 }
+
+test "a repeat that's entered late, between two surveys, can clear the later one's warning" {
+  with_server(() => {
+    site = scene.site_with_designs(hill_m3: 100_000, ramp_m3: 90_000)
+    _ = site.survey_on(0, ramp, 5000)
+    later = site.survey_on(2, ramp, 5400)
+    expect warnings_of(site) == only_doubt(ramp, later, 400)
+
+    _ = site.survey_on(1, ramp, 5200)
+    expect warnings_of(site) == "[]"
+  })
+}
+
+test "a suggested haul is rounded, so following it can overdraw a pile" {
+  with_server(() => {
+    site = scene.site_with_designs(hill_m3: 0, ramp_m3: 1000)
+    _ = site.survey_on(0, pile, 102)
+    expect site.forecast().json_at("hauls")
+      == `[{"from_area_id":3,"to_area_id":2,"material_id":1,"loose_m3":103,"compacted_m3":71,"distance_m":0}]`
+
+    site.haul_on(1, pile, ramp, 103)
+    expect warnings_of(site) == `[{"code":"overdrawn_stockpile","area_id":3,"now_m3":-1.00}]`
+  })
+}

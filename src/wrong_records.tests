@@ -73,6 +73,40 @@ test "a wrong baseline leaves out the period after it" {
   })
 }
 
+// Ramp's periods that are left out, Till's compaction and the surplus. There's no warning.
+fn unwarned_outcome(periods: [(Int, Int)]) -> (List<Int>, Text, Int) {
+  site = site_with_designs(hill_m3: 100_000, ramp_m3: 90_000)
+  _ = site.build_ramp(periods)
+  forecast = site.forecast()
+  expect forecast.json_at("warnings") == "[]" and forecast.int_at("shortfall_compacted_m3") == 0
+  (
+    left_out(site, ramp),
+    site.engineer.get("{site.path}/factors").json_at("items.0.fitted.compaction"),
+    forecast.int_at("surplus_loose_m3"),
+  )
+}
+
+test "a wrong latest survey is used if some soil could explain it" {
+  // Not 7,200.
+  periods: List<(Int, Int)> = [(2600, 1800), (2600, 3600), (2600, 5400), (2600, 7600)]
+  with_server(() => { expect unwarned_outcome(periods) == ([], "0.9488", 6700) })
+}
+
+test "a little scatter in short periods can hide that a long one undoes a wrong survey" {
+  (third, outcome): (Int, (List<Int>, Text, Int)) =
+    each((11_700, ([], "0.9000", 0)), (11_720, ([0], "0.9606", 6971)))
+
+  // The first survey is 800 low.
+  periods: List<(Int, Int)> = [
+    (2600, 1000),
+    (13_000, 10_800),
+    (1300, third),
+    (1300, 12_600),
+    (1300, 13_500),
+  ]
+  with_server(() => { expect unwarned_outcome(periods) == outcome })
+}
+
 // ## A fill of two materials
 // Loose volumes from Hill and Crag, and then the surveys of Hill, Crag and Ramp.
 type MixedDay = (Int, Int, Int, Int, Int)

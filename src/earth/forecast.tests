@@ -80,6 +80,21 @@ test "an overdug cut, an overdrawn pile and an overfilled fill leave nothing to 
   expect found.outcome == :balanced and found.hauls.is_empty()
 }
 
+test "without a rate, the nearer of two cuts is used, though both show the same distance" {
+  far = Area { ..cut(2, clay, x: 1000), y: 30 }  // It's 0.45 m further.
+  found =
+    forecast_after([book_of(fill(1, design: 900)), book_of(far), book_of(cut(3, clay, x: 1000))])
+  expect found.hauls.map(haul => (haul.from_area_id, haul.loose_m3, haul.distance_m))
+    == [(3, 1300, 1000)]
+  expect found.to_dispose == [Disposal { area_id: 2, material_id: 1, loose_m3: 1300 }]
+}
+
+test "each area is rounded by itself, so a site that balances exactly can fall short" {
+  cuts = List.filled_by(10, id => book_of(cut(id, clay, 1005)))  // Each packs to 904.5.
+  found = forecast_after(cuts + [book_of(fill(10, design: 9045))])
+  expect (found.outcome, found.shortfall_compacted_m3) == (:shortfall, 5)
+}
+
 type Index = Int where 0 <= it <= 2
 type Hour = Int where 0 <= it <= 4
 data Trip { from: Index, to: Index, loose: soil.LoadVolume, at: Hour }
