@@ -1,11 +1,10 @@
 // Learns each material's factors by comparing loads with surveys. Excavations give the swell. With
 // that, the loads into fills are known in bank volume, and the fills give the compaction.
-import ./book { Book, Period }
-import ./layout { Area }
+// lessons.stet chooses the periods.
+import ./book { Book }
 import ./least_squares { Mixture }
-import ./misfits { Reading }
-import ./stretches
-import ./soil { Compaction, Factor, Factors, Swell, Volume }
+import ./lessons { Lesson }
+import ./soil { Factor, Factors, Volume }
 
 // A material's factors, and how much loose volume each one was learned from.
 pub data Fitted { factors: Factors, swell_evidence: Volume = 0, compaction_evidence: Volume = 0 }
@@ -36,87 +35,14 @@ pub fn calibrate(books: [Book], estimates: Map<Int, Factors>) -> Calibration {
   calibration
 }
 
-// Whether a period's loads and surveys could both be right, with factors that some soil has.
-// Periods that have been joined are judged as one.
-fn Calibration.learns_from(self, area: Area, period: Period, surveyed_change: Volume) -> Bool {
-  // An excavation's period is believed exactly when its swell is 0.9 to 2.
-  claim if area.purpose is :excavation(_, _) {
-    result
-      == (surveyed_change > 0 and surveyed_change * 9 <= period.left * 10 <= surveyed_change * 20)
-  }
-
-  claim if result { area.purpose is :excavation(_, _) | :fill(_, _) }
-
-  match area.purpose {
-    :excavation(_, _) => {
-      least = finely_scaled(surveyed_change, soil.least_swell, 1, :floor)
-      most = finely_scaled(surveyed_change, soil.most_swell, 1, :ceiling)
-      surveyed_change > 0 and least <= fine(period.left) <= most
-    }
-    :fill(_, _) => {
-      var least: FineVolume = 0, most: FineVolume = 0
-      for id, loose in period.arrived {
-        least += finely_scaled(loose, soil.least_compaction, @factors(id).swell, :floor)
-        most += finely_scaled(loose, soil.most_compaction, @factors(id).swell, :ceiling)
-      }
-
-      surveyed_change > 0 and least <= fine(surveyed_change) <= most
-    }
-    :stockpile(_) | :supplier(_, _) | :tip(_, _) => false
-  }
+fn Calibration.all_factors(self) -> Map<Int, Factors> {
+  Map.of_pairs(@materials.map((id, fitted) => (id, fitted.factors)))
 }
 
-// The limits are worked out to these places and rounded outward, so that a period which is exactly
-// at one is never lost to rounding.
-type FineVolume = Decimal(8)
-
-fn fine(volume: Volume) -> FineVolume { FineVolume.units(volume.units * 1_000_000) }
-
-fn finely_scaled(volume: Volume, times: Factor, over: Factor, rounding: Round) -> FineVolume {
-  fine(volume).mul_div_decimal(times, over, rounding)
-    else panic("a site's volumes are far too small to overflow")
-}
-
-// What each material in a period's loads should add to an excavation's or a fill's surveys. It
-// isn't rounded, since a short period's ratio may be applied to a long one.
-fn Calibration.expected_parts(self, area: Area, period: Period) -> List<(Int, F64)> {
-  if area.purpose is :excavation(dug, _) {
-    return [(dug.material_id, F64(period.left) / F64(@factors(dug.material_id).swell))]
+fn Calibration.note_used(edit self, book: Book, lesson: Lesson) {
+  for survey in book.surveys[lesson.start..lesson.end] {
+    @used.add((book.area.id, survey.flown_at))
   }
-
-  period.arrived.map((id, loose) => {
-    factors = @factors(id)
-    (id, F64(loose) * F64(factors.compaction) / F64(factors.swell))
-  })
-}
-
-// The stretches of one book that the fit uses, each with its loads and its surveyed change. It
-// notes their periods in `used`.
-fn Calibration.choose_lessons(edit self, book: Book) -> List<(Period, Volume)> {
-  // The surveys before the first load are a baseline, which mustn't make up for a later error.
-  first = book.periods.find_where(period => period.load_count > 0) else return []
-  periods = book.periods[first..]
-  changes = List.filled_by(periods.size, i => book.surveyed_change(first + i)).filter_map(it => it)
-  readings = List.filled_by(changes.size, i => Reading {
-    parts: @expected_parts(book.area, periods[i]),
-    surveyed: F64(changes[i]),
-    is_believable: @learns_from(book.area, periods[i], changes[i]),
-  })
-
-  var lessons = List<(Period, Volume)>()
-  for stretch in stretches.group(readings, has_baseline: first > 0) {
-    var loads = Period {}
-    for period in periods[stretch.start..stretch.end] { loads.add(period) }
-    change = changes[stretch.start..stretch.end].sum()
-    if not @learns_from(book.area, loads, change) { continue }
-
-    lessons.push((loads, change))
-    for i in stretch.start..stretch.end {
-      @used.add((book.area.id, book.surveys[first + i].flown_at))
-    }
-  }
-
-  lessons
 }
 
 fn Calibration.position(self, material_id: Int) -> Int {
@@ -124,16 +50,18 @@ fn Calibration.position(self, material_id: Int) -> Int {
 }
 
 fn Calibration.fit_swell(edit self, books: [Book]) {
+  known = @all_factors()
   var mixtures = List<Mixture>()
   for book in books {
     :excavation(dug, _) = book.area.purpose else continue
-    for (period, bank) in @choose_lessons(book) {
+    for lesson in lessons.choose(book, known) {
+      @note_used(book, lesson)
       mixtures.push(Mixture {
-        parts: [(@position(dug.material_id), F64(bank))],
-        outcome: F64(period.left),
+        parts: [(@position(dug.material_id), F64(lesson.surveyed_change))],
+        outcome: F64(lesson.loads.left),
       })
 
-      @materials[dug.material_id].swell_evidence += period.left
+      @materials[dug.material_id].swell_evidence += lesson.loads.left
     }
   }
 
@@ -143,14 +71,16 @@ fn Calibration.fit_swell(edit self, books: [Book]) {
 }
 
 fn Calibration.fit_compaction(edit self, books: [Book]) {
+  known = @all_factors()
   var mixtures = List<Mixture>()
   for book in books {
     if book.area.purpose is not :fill(_, _) { continue }
-    for (period, compacted) in @choose_lessons(book) {
-      parts =
-        period.arrived.map((id, loose) => (@position(id), F64(loose) / F64(@factors(id).swell)))
-      mixtures.push(Mixture { parts, outcome: F64(compacted) })
-      for id, loose in period.arrived { @materials[id].compaction_evidence += loose }
+    for lesson in lessons.choose(book, known) {
+      @note_used(book, lesson)
+      arrived = lesson.loads.arrived
+      parts = arrived.map((id, loose) => (@position(id), F64(loose) / F64(known[id].swell)))
+      mixtures.push(Mixture { parts, outcome: F64(lesson.surveyed_change) })
+      for id, loose in arrived { @materials[id].compaction_evidence += loose }
     }
   }
 

@@ -186,44 +186,6 @@ test "rounded surveys don't make a right baseline look wrong" {
 }
 
 // ## At the limits
-fn learns(area: Area, period: Period, surveyed_change: Volume, swells: [Swell] = []) -> Bool {
-  var known = estimates()
-  for i, swell in swells { known[i + 1].swell = swell }
-  calibrate([], known).learns_from(area, period, surveyed_change)
-}
-
-const least: Volume = 0.01
-
-type Multiple = Int where 1 <= it <= 1_000_000
-
-test "a swell that's exactly at a limit is learned from, and one just past it isn't" (n: Multiple) {
-  bank = least * 10 * n
-  expect learns(cut(1, clay), Period { left: least * 9 * n }, bank)
-  expect learns(cut(1, clay), Period { left: least * 20 * n }, bank)
-  expect not learns(cut(1, clay), Period { left: least * (9 * n - 1) }, bank)
-  expect not learns(cut(1, clay), Period { left: least * (20 * n + 1) }, bank)
-}
-
-type Step = Int where 3 <= it <= 6
-
-// A swell is 0.9, 1.2, 1.5 or 1.8, so the bank volume is in thirtieths, and has no exact decimal.
-test "a compaction that's exactly at a limit is learned from, of one material or of two" (
-  parts: [(Multiple, Step); 2],
-  is_mixed: Bool,
-) {
-  var period = Period {}, swells = List<Swell>(), thirtieths = 0
-  for (n, step) in parts.first_items(if is_mixed { 2 } else { 1 }) {
-    swells.push(Factor.units(3000 * step))
-    period.arrived[swells.size] = least * step * n
-    thirtieths += n
-  }
-
-  (densest, loosest) = (least * 2 * thirtieths, least * 5 * thirtieths)
-  expect learns(fill(3), period, densest, swells) and learns(fill(3), period, loosest, swells)
-  expect not learns(fill(3), period, densest - least, swells)
-  expect not learns(fill(3), period, loosest + least, swells)
-}
-
 test "periods at the limits count as evidence, and leave the factors at the limits" {
   // 11 m3 of bank is 9.9 loose and 6.6 compacted at the least, and 22 and 16.5 at the most.
   cases: List<(LoadVolume, AreaVolume, Factors)> = [
@@ -236,10 +198,4 @@ test "periods at the limits count as evidence, and leave the factors at the limi
     expect calibrate(books, Map.of_pairs([(1, factors)])).materials[1]
       == Fitted { factors, swell_evidence: loose, compaction_evidence: loose }
   }
-}
-
-test "the most that a site can record in one period is no trouble" {
-  all_loads: Volume = 1_000_000_000
-  expect not learns(cut(1, clay), Period { left: all_loads }, each(-100_000_000, 100_000_000))
-  expect not learns(fill(2), Period { arrived: Map.of_pairs([(1, all_loads)]) }, 100_000_000, [0.9])
 }

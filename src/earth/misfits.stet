@@ -4,37 +4,31 @@
 // from them. What a material's right periods share is the ratio of the one to the other, and a
 // period's misfit is what its materials' ratios don't explain.
 import ./least_squares
+import ./readings { Reading }
 
-// What the loads of one period say that the area grew by, for each material's id, and what the
-// surveys say.
-pub data Reading { parts: List<(Int, F64)>, surveyed: F64, is_believable: Bool }
+// Hundredths of a cubic metre. A period's is a whole number, so that sums of them are exact. It's a
+// float because a short period's wild ratio, applied to a long one, can be too large for a Volume.
+pub type Misfit = distinct F64
 
-fn Reading.expected(self) -> F64 { @parts.sum(part => part.1) }
+pub fn Misfit.nearest(cubic_metres: F64) -> Misfit { Misfit((cubic_metres * 100).round()) }
 
-pub fn Reading.is_pause(self) -> Bool { @expected() == 0 }
-
-fn Reading.ratio(self) -> F64 { @surveyed / @expected() }
-
-// The id of the material that has this period to itself.
-fn Reading.only_material(self) -> Int? {
-  if @parts is [(id, _)] and not @is_pause() { id } else { none }
-}
+pub fn Misfit.abs(self) -> Misfit { Misfit(F64(self).abs()) }
 
 // A wrong survey spoils two periods, and it takes three right ones to outvote those.
 const spoiled = 2
-const quorum = spoiled + 1
+pub const quorum = spoiled + 1
 
 // A difference is clear if it's this many times the misfits that it's compared with. Rough surveys
 // seldom give that by chance.
-const clear_margin = 10.0
+pub const clear_margin = 10.0
 
-// Each period's misfit, in whole hundredths of a cubic metre.
+// Each period's misfit.
 //
 // There are two ways to find the ratios. One vote by volume, for all materials, is best for rough
 // surveys. But a long period wins it even if it's wrong, and so does one material over another. A
 // vote by number for each material is then right, but is at the mercy of short periods' noise. So
 // both are tried.
-pub fn find(readings: [Reading]) -> List<F64> {
+pub fn find(readings: [Reading]) -> List<Misfit> {
   (usual, own) = (ratio_by_volume(readings), ratios_by_number(readings))
   by_volume = misfits_by(readings, _ => usual)
   if own.is_empty() { return by_volume }
@@ -43,42 +37,33 @@ pub fn find(readings: [Reading]) -> List<F64> {
   if is_clearly_better(readings, by_number, than: by_volume) { by_number } else { by_volume }
 }
 
-// Whether the first period is clearly out of line with every other, and its materials have enough
-// periods to themselves to show it. `misfits` is what `find` gave.
-pub fn is_only_first_wrong(readings: [Reading], misfits: [F64]) -> Bool {
-  [first, ..] = readings else return false
-  var witnesses = Map<Int, Int>()
-  for at in 1..readings.size {
-    other = readings[at]
-
-    // A shorter period's noise counts for more at the first's size, and so does its surveys'
-    // rounding, which is up to one hundredth.
-    scale = if other.is_pause() { 1.0 } else { max(first.expected() / other.expected(), 1) }
-    scaled_down = misfits[0].abs() / scale
-    if scaled_down <= clear_margin * misfits[at].abs() { return false }
-    if scaled_down > 1 and other.only_material() is some(id) { witnesses.increment(id) }
-  }
-
-  first.parts.all(((id, _)) => (witnesses.get(id) else 0) >= quorum)
-}
-
-fn misfits_by(readings: [Reading], ratio_of: fn(Int) -> F64) -> List<F64> {
+fn misfits_by(readings: [Reading], ratio_of: fn(Int) -> F64) -> List<Misfit> {
   readings.map(reading => {
-    explained = reading.parts.sum(((id, expected)) => expected * ratio_of(id))
-    ((reading.surveyed - explained) * 100).round()
+    explained = reading.by_material.sum(((id, expected)) => expected * ratio_of(id))
+    Misfit.nearest(reading.surveyed - explained)
   })
 }
 
-// It's better in all but the worst periods taken together, or in the typical one.
-fn is_clearly_better(readings: [Reading], misfits: [F64], than: [F64]) -> Bool {
+// If our ratios are the right ones, our typical misfit is just the surveys' noise, and a gain has
+// to stand clear of that. There are two to look for, as the vote by volume fails in two ways.
+fn is_clearly_better(readings: [Reading], misfits: [Misfit], than: [Misfit]) -> Bool {
   (ours, theirs) = (sorted_sizes(readings, misfits), sorted_sizes(readings, than))
+  clear_gain = clear_margin * median(ours)
+
+  // When a long period that's wrong wins that vote, every right one has a misfit.
+  is_better_typically = median(theirs) >= clear_gain
+
+  // When one material wins it, only the others' periods do, and those may be too few to move the
+  // median. The worst are left out of the total, since a wrong survey spoils them by any ratio.
   kept = ours.size - spoiled
-  max(theirs[..kept].sum() - ours[..kept].sum(), median(theirs)) >= clear_margin * median(ours)
+  is_better_in_total = theirs[..kept].sum() - ours[..kept].sum() >= clear_gain
+
+  is_better_typically or is_better_in_total
 }
 
 // Pauses are left out, since no ratio changes their misfits.
-fn sorted_sizes(readings: [Reading], misfits: [F64]) -> List<F64> {
-  var sizes = List<F64>()
+fn sorted_sizes(readings: [Reading], misfits: [Misfit]) -> List<Misfit> {
+  var sizes = List<Misfit>()
   for at, reading in readings {
     if not reading.is_pause() { sizes.push(misfits[at].abs()) }
   }
@@ -87,7 +72,7 @@ fn sorted_sizes(readings: [Reading], misfits: [F64]) -> List<F64> {
   sizes
 }
 
-fn median(sorted: [F64]) -> F64 { sorted[(sorted.size - 1) / 2] }
+fn median<T: Copy>(sorted: [T]) -> T { sorted[(sorted.size - 1) / 2] }
 
 // The median by volume. The estimates have a vote too, which settles it between two periods of one
 // size.

@@ -1,10 +1,10 @@
 // Each period is what its loads say, and what its surveys do. The misfits are in cubic metres.
 fn found(periods: [(F64, F64)]) -> List<F64> {
   readings = periods.map(((expected, surveyed)) => {
-    Reading { parts: [(1, expected)], surveyed, is_believable: true }
+    Reading { by_material: [(1, expected)], surveyed, is_believable: true }
   })
 
-  find(readings).map(misfit => misfit / 100)
+  find(readings).map(misfit => F64(misfit) / 100)
 }
 
 test "three short periods that agree outvote a long one, even if they're a little rough" {
@@ -18,11 +18,15 @@ test "short periods that are mostly noise don't outvote long ones, however many 
 }
 
 test "short periods that are mostly noise don't set the ratio of a material that's otherwise mixed" {
-  alone =
-    [90.0, 120, -70].map(surveyed => Reading { parts: [(2, 10)], surveyed, is_believable: false })
-  mixed = [1000.0, 1100, 900].map(surveyed => {
-    Reading { parts: [(1, 500), (2, 500)], surveyed, is_believable: true }
+  alone = [90.0, 120, -70].map(surveyed => Reading {
+    by_material: [(2, 10)],
+    surveyed,
+    is_believable: false,
   })
 
-  expect find(alone + mixed).map(misfit => misfit / 100) == [80, 110, -80, 0, 100, -100]
+  mixed = [1000.0, 1100, 900].map(surveyed => {
+    Reading { by_material: [(1, 500), (2, 500)], surveyed, is_believable: true }
+  })
+
+  expect find(alone + mixed).map(misfit => F64(misfit) / 100) == [80, 110, -80, 0, 100, -100]
 }

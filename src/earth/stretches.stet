@@ -3,35 +3,33 @@
 // A survey that's too high adds to the period that it ends, and takes as much from the next. The
 // fit has to have both of those or neither, or it keeps half of an error that would have canceled.
 // A lost ticket is different, since no other period makes up for it.
-import ./misfits { Reading }
+import ./misfits { Misfit }
+import ./readings { Reading }
 
 // The periods in `start..end`.
 pub data Stretch { start: Size, end: Size }
 
-// How many periods away an error may be made up for. Further off, that's likely to be chance.
+// How many periods away a misfit may be made up for. Further off, that's likely to be chance.
 const reach = 4
 
 // Each period is in one stretch. One that isn't believable is joined to those that make up for it.
-// The exception is the period after a wrong baseline, which is in none, since the other half of its
-// error is in the baseline.
-pub fn group(readings: [Reading], has_baseline: Bool = false) -> List<Stretch> {
+pub fn group(readings: [Reading], misfits: [Misfit]) -> List<Stretch> {
   // A pause in the work counts as one period, however often it was surveyed.
   var joins_previous = List.filled_by(readings.size, at => {
     at > 0 and readings[at - 1].is_pause() and readings[at].is_pause()
   })
 
-  parts = split(joins_previous)
-  by_period = misfits.find(readings)
-  errors = parts.map(part => by_period[part.start..part.end].sum())
+  // So each run is one period with loads, or a whole pause.
+  runs = split(joins_previous)
+  by_run = runs.map(run => misfits[run.start..run.end].sum())
 
-  for at, part in parts {
-    if readings[part.start].is_believable { continue }
-    around = canceling(errors, at) else continue
-    for later in parts[around.start + 1..around.end] { joins_previous[later.start] = true }
+  for at, run in runs {
+    if readings[run.start].is_believable { continue }
+    around = canceling(by_run, at) else continue
+    for later in runs[around.start + 1..around.end] { joins_previous[later.start] = true }
   }
 
-  is_baseline_wrong = has_baseline and misfits.is_only_first_wrong(readings, by_period)
-  split(joins_previous).filter(stretch => stretch.end > 1 or not is_baseline_wrong)
+  split(joins_previous)
 }
 
 fn split(joins_previous: [Bool]) -> List<Stretch> {
@@ -45,14 +43,14 @@ fn split(joins_previous: [Bool]) -> List<Stretch> {
   stretches
 }
 
-// The shortest stretch around a period in which more than half of its error cancels.
-fn canceling(errors: [F64], at: Size) -> Stretch? {
+// The fewest runs around this one in which more than half of its misfit cancels.
+fn canceling(misfits: [Misfit], at: Size) -> Stretch? {
   for others in 1..=2 * reach {
     for before in max(others - reach, 0)..=min(others, reach) {
       (start, end) = (at - before, at + 1 + others - before)
       if start >= 0
-          and end <= errors.size
-          and errors[start..end].sum().abs() < errors[at].abs() / 2 {
+          and end <= misfits.size
+          and misfits[start..end].sum().abs() < misfits[at].abs() / 2 {
         return Stretch { start, end }
       }
     }
