@@ -150,3 +150,36 @@ test "right periods never make up for lost tickets" (seed: u32) {
     expect is_used == alone.used()[0] or (not is_used and at <= period < at + spare)
   }
 }
+
+// The most that one of these periods' changes differs from what their median ratio would give it.
+fn scatter(periods: [(Int, Volume)]) -> F64 {
+  ratios = periods.map(((loose, change)) => F64(change) / F64(loose)).sorted_by(ratio => ratio)
+  typical = ratios[(ratios.size - 1) / 2]
+  periods.map(((loose, change)) => (F64(change) - typical * F64(loose)).abs()).max_by(it => it)
+    else panic("there are periods")
+}
+
+// This is the limit that README.md gives, for an area of one material.
+test "half of an error isn't kept if it's over ten times the other periods' scatter, scaled up" {
+  var rng = random.new(1)
+  area = each(cut(1, clay), fill(1))
+  for _ in 0..3000 {
+    // Each period is its loose volume and its surveyed change.
+    var periods = List.filled_by(rng.between(5, 7), _ => {
+      loose = rng.between(300, 1000) * if rng.chance(0.3) { 10 } else { 1 }
+      (loose, Volume.units(70 * loose + rng.between(-500, 500)))
+    })
+
+    at = rng.below(periods.size - 1)
+    for edit period in periods[at..at + 2] { period.1 = Volume.units(70 * period.0) }
+    sizes = periods.map(period => F64(period.0)).sorted_by(size => size)
+    limit = 10 * scatter(periods[..at] + periods[at + 2..]) * sizes[sizes.size - 1] / sizes[0]
+    error = Volume(limit.ceil().to_int() else panic("it's finite"))
+
+    var surveys = List.filled_by(periods.size, end => periods[..=end].sum(period => period.1))
+    surveys[at] += if surveys[at] >= error and rng.chance(0.5) { -error } else { error }
+    work = periods.map(period => Map.of_pairs([(1, period.0)]))
+    is_used = Season { area, estimates: samples.estimates(), periods: work, surveys }.used()
+    expect is_used[at] == is_used[at + 1]
+  }
+}
