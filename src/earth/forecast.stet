@@ -6,12 +6,13 @@ part forecast_terms
 import json { Json }
 import ./book { Book }
 import ./calibration { Calibration }
-import ./hauls { Haul, Need, Order, Source }
+import ./hauls
 import ./layout { Area, Soil }
 import ./market { Market, Supplier, fee_at, is_supplier, left_to_sell }
 import ./prices { Rate, exact_cost }
 import ./progress
 import ./soil { Factors, SoilType, Volume, nearest }
+import ./work { Haul, Need, Order, Source }
 
 // A site has both if its spare soil is forbidden in the fills that are short.
 pub type Outcome = balanced | surplus | shortfall | surplus_and_shortfall

@@ -1,22 +1,10 @@
-// Shares out the soil that's left among the fills that need it. As much as possible is placed, and
-// among the ways to do that, the one with the least hauling is chosen. If the site has prices,
-// priced_trips.stet chooses instead.
-//
-// Amounts are whole compacted cubic metres at both ends, which makes this a minimum-cost flow.
-import graph
+// Shares out the soil that's left among the fills that need it. shortest_trips.stet proposes the
+// trips, or priced_trips.stet if the site has a rate, and this checks them.
 import ./layout { Area }
 import ./market { Market, Supplier }
 import ./priced_trips
-import ./soil { Factors }
-
-pub data Source { area: Area, factors: Factors, available: u32 }
-pub data Need { area: Area, wanted: u32 }
-
-// `source` and `need` are positions in the lists that were given.
-pub data Haul { source: Size, need: Size, amount: u32 }
-
-// `supplier` is a position in the market's list.
-pub data Order { supplier: Size, amount: u32 }
+import ./shortest_trips
+import ./work { Haul, Need, Order, Source }
 
 // `spare` has an amount for each source, and `lacking` one for each need. With a market, `orders`
 // has a list for each need, which covers some or all of what it lacks.
@@ -68,7 +56,6 @@ pub spec fn are_sound(
     }
 }
 
-// The library's solver proposes the hauls, and this checks them.
 pub fn plan(sources: [Source], needs: [Need], market: Market? = none) -> Plan {
   claim every haul in result.hauls {
     haul.source < sources.size
@@ -98,7 +85,7 @@ pub fn plan(sources: [Source], needs: [Need], market: Market? = none) -> Plan {
   (hauls, orders) = if market is some(priced) {
     priced_trips.cheapest(sources, needs, priced)
   } else {
-    (cheapest_hauls(sources, needs), [])
+    (shortest_trips.cheapest(sources, needs), [])
   }
 
   var spare = sources.map(source => Int(source.available))
@@ -127,16 +114,12 @@ pub fn plan(sources: [Source], needs: [Need], market: Market? = none) -> Plan {
   proposed
 }
 
-fn can_haul(source: Source, need: Need) -> Bool {
-  layout.trip_refusal(source.area, need.area) is none
-}
-
 fn is_sound(plan: Plan, sources: [Source], needs: [Need]) -> Bool {
   plan.hauls.all(
     haul => haul.amount > 0
       and haul.source < sources.size
       and haul.need < needs.size
-      and can_haul(sources[haul.source], needs[haul.need])
+      and needs[haul.need].takes_from(sources[haul.source].area)
   )
     and plan.spare.all(amount => amount >= 0)
     and plan.lacking.all(amount => amount >= 0)
@@ -153,7 +136,7 @@ fn has_sound_orders(plan: Plan, suppliers: [Supplier], needs: [Need]) -> Bool {
       plan.orders[j].all(
         order => order.amount > 0
           and order.supplier < suppliers.size
-          and layout.trip_refusal(suppliers[order.supplier].area, needs[j].area) is none
+          and needs[j].takes_from(suppliers[order.supplier].area)
       ) and plan.orders[j].sum(order => Int(order.amount)) <= plan.lacking[j]
     })
     and every k in 0..suppliers.size {
@@ -169,46 +152,7 @@ fn has_sound_orders(plan: Plan, suppliers: [Supplier], needs: [Need]) -> Bool {
 fn wastes_nothing(plan: Plan, sources: [Source], needs: [Need]) -> Bool {
   every i in 0..sources.size {
     every j in 0..needs.size {
-      plan.spare[i] == 0 or plan.lacking[j] == 0 or not can_haul(sources[i], needs[j])
+      plan.spare[i] == 0 or plan.lacking[j] == 0 or not needs[j].takes_from(sources[i].area)
     }
   }
-}
-
-// What it takes to deliver one compacted cubic metre, in loose cubic metres times decimetres.
-fn cost(source: Source, need: Need) -> u32 {
-  loose = F64(source.factors.swell) / F64(source.factors.compaction)
-  decimetres = 10 * layout.distance(source.area, need.area)
-  u32((loose * decimetres).round().to_int() else panic("factors and coordinates are bounded"))
-}
-
-// The nodes are the sources, the needs, and then a start and an end. The first edges are the
-// possible hauls.
-fn cheapest_hauls(sources: [Source], needs: [Need]) -> List<Haul> {
-  claim every haul in result { haul.amount > 0 }
-
-  var possible = List<Haul>()
-  for i, source in sources {
-    for j, need in needs {
-      if can_haul(source, need) {
-        possible.push(Haul { source: i, need: j, amount: need.wanted })
-      }
-    }
-  }
-
-  start = sources.size + needs.size
-  end = start + 1
-  var edges = possible.map(haul => (Int(haul.source), sources.size + haul.need))
-  for i in 0..sources.size { edges.push((start, i)) }
-  for j in 0..needs.size { edges.push((sources.size + j, end)) }
-
-  capacities = possible.map(haul => haul.amount)
-    + sources.map(source => source.available)
-    + needs.map(need => need.wanted)
-  var costs = possible.map(haul => cost(sources[haul.source], needs[haul.need]))
-  costs.grow_to(edges.size, 0)
-
-  network = graph.Network.from_edges(end + 1, edges) else panic("each edge joins two of the nodes")
-  flow = network.min_cost_flow(start, end, capacities, costs, Int.max_value())
-  for edge, edit haul in possible { haul.amount = flow.edge_flows[edge] }
-  possible.filter(haul => haul.amount > 0)
 }

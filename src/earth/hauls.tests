@@ -1,4 +1,5 @@
 import ./samples { clay, cut, estimates, fill, need, sand, source, supplier }
+import ./soil { Factors }
 
 fn moves(found: Plan) -> List<(Int, Int, Int)> {
   found.hauls.map(haul => (Int(haul.source), Int(haul.need), Int(haul.amount)))

@@ -3,6 +3,7 @@ import ./layout { Coordinate, Soil }
 import ./market { Supplier }
 import ./samples { clay, estimates, need, sand, source, supplier, tip }
 import ./soil { SoilType }
+import ./hauls
 
 fn seller(id: Int, soil: Soil, price: Price, available: Int?, x: Coordinate = 0) -> Supplier {
   Supplier {

@@ -1,10 +1,10 @@
 // Soils, areas and records for the tests in this folder.
 import ./book { Book, Survey }
-import ./hauls { Need, Source }
 import ./ledger { Ledger, Load }
 import ./layout { Area, AreaVolume, Coordinate, Offer, Soil }
 import ./prices { Price }
 import ./soil { Factors, LoadVolume, SoilType }
+import ./work { Need, Source }
 
 pub const clay = Soil { material_id: 1, soil_type: :clay }
 pub const sand = Soil { material_id: 2, soil_type: :sand }
