@@ -7,12 +7,12 @@ import json { Json }
 import ./book { Book }
 import ./calibration { Calibration }
 import ./hauls
+import ./ids { are_distinct }
 import ./layout { Area, Soil }
 import ./market { Market, Supplier, fee_at, is_supplier, left_to_sell }
 import ./prices { Rate, exact_cost }
-import ./progress
-import ./soil { Factors, SoilType, Volume, nearest }
-import ./work { Haul, Need, Order, Source }
+import ./soil { Factors, SoilType, Volume, nearest, whole }
+import ./work { Haul, Need, Order, Source, to_move }
 
 // A site has both if its spare soil is forbidden in the fills that are short.
 pub type Outcome = balanced | surplus | shortfall | surplus_and_shortfall
@@ -74,9 +74,7 @@ pub fn forecast(
   calibration: Calibration,
   rate: Rate? = none,
 ) -> Forecast {
-  require every later in 0..books.size {
-    every earlier in 0..later { books[earlier].area.id != books[later].area.id }
-  }
+  require are_distinct(books, book => book.area.id)
 
   // A haul takes its source's own material to a fill that doesn't forbid it.
   claim every haul in result.hauls {
@@ -190,7 +188,7 @@ pub fn forecast(
     result.complete == not has_stranded_soil(result.to_dispose, result.to_buy)
   }
 
-  (sources, needs) = work_left(books, calibration)
+  (sources, needs) = work.find(books, calibration)
   market = rate.map(per_m3_km => Market(books, calibration, per_m3_km))
   plan = hauls.plan(sources, needs, market)
   suggested = suggestions(plan.hauls, sources, needs, rate)
@@ -230,65 +228,6 @@ table outcome(has_spare: Bool, is_short: Bool) -> Outcome {
   true  | false => :surplus
   false | true  => :shortfall
   true  | true  => :surplus_and_shortfall
-}
-
-// An area that's past its design, or a pile that's overdrawn, has nothing left to give or take.
-fn work_left(books: [Book], calibration: Calibration) -> (List<Source>, List<Need>) {
-  proved require are_distinct(books, book => book.area.id)
-
-  claim are_distinct(result.0, source => source.area.id)
-    and are_distinct(result.1, need => need.area.id)
-  claim every source in result.0 {
-    any book in books { is_source(source, book, calibration) }
-  }
-
-  claim every need in result.1 {
-    any book in books { is_need(need, book, calibration) }
-  }
-
-  claim every book in books {
-    left_in(book, calibration) <= 0
-      or (any source in result.0 { is_source(source, book, calibration) })
-      or (any need in result.1 { is_need(need, book, calibration) })
-  }
-
-  var sources = List<Source>(), needs = List<Need>()
-  for at, book in books {
-    // The claims above hold for the books so far.
-    invariant are_distinct(sources, source => source.area.id)
-      and are_distinct(needs, need => need.area.id)
-    invariant every source in sources {
-      any done in books[..at] { is_source(source, done, calibration) }
-    }
-
-    invariant every need in needs {
-      any done in books[..at] { is_need(need, done, calibration) }
-    }
-
-    invariant every done in books[..at] {
-      left_in(done, calibration) <= 0
-        or (any source in sources { is_source(source, done, calibration) })
-        or (any need in needs { is_need(need, done, calibration) })
-    }
-
-    area = book.area
-    left = progress.remaining(area, progress.volume_now(book, calibration)) else continue
-    if left <= 0 { continue }
-
-    if area.soil() is some(soil) {
-      factors = calibration.factors(soil.material_id)
-      loose = if area.purpose is :excavation(_, _) { factors.loose_from_bank(left) } else { left }
-      sources.push(Source {
-        area,
-        factors,
-        available: u32(whole(factors.compacted_from_loose(loose))),
-      })
-    } else {
-      needs.push(Need { area, wanted: u32(whole(left)) })
-    }
-  }
-
-  (sources, needs)
 }
 
 fn disposals(sources: [Source], spare: [Int], market: Market?) -> List<Disposal> {
@@ -517,10 +456,4 @@ fn in_trucks(compacted: Int, factors: Factors) -> Int {
   claim if compacted > 0 { result > 0 }
 
   whole(factors.loose_from_compacted(Volume(compacted)))
-}
-
-fn whole(volume: Volume) -> Int {
-  claim result == nearest(volume.units, 100)
-
-  volume.to_int(:half_even)
 }

@@ -3,6 +3,7 @@ import ./ledger { Load }
 import ./samples {
   after_loads, book_of, clay, cut, estimates, fill, load, pile, sand, supplier, tip,
 }
+import ./progress
 
 fn forecast_after(books: [Book], loads: [Load] = []) -> Forecast {
   now = after_loads(books, loads)

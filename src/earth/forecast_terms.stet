@@ -1,31 +1,6 @@
 // The terms that the claims on a forecast use. None of this runs.
 part of forecast
 
-// What remains in an area, in hundredths of its own measure.
-spec fn left_in(book: Book, calibration: Calibration) -> Int {
-  now = progress.exact_volume(book, calibration)
-  match book.area.purpose {
-    :excavation(_, design) | :fill(_, design) => design.units - now
-    :stockpile(_) => now
-    :supplier(_, _) | :tip(_, _) => 0
-  }
-}
-
-// What an area still has to give or to take, in whole compacted cubic metres.
-spec fn to_move(book: Book, calibration: Calibration) -> Int {
-  left = left_in(book, calibration)
-  if left <= 0 { return 0 }
-  soil = book.area.soil() else return nearest(left, 100)
-  factors = calibration.exact_factors(soil.material_id)
-  loose = if book.area.purpose is :excavation(_, _) {
-    factors.exact_loose_from_bank(left)
-  } else {
-    left
-  }
-
-  nearest(factors.exact_compacted_from_loose(loose), 100)
-}
-
 spec fn as_loose(compacted: Int, factors: Factors) -> Int {
   nearest(factors.exact_loose_from_compacted(100 * compacted), 100)
 }
@@ -175,25 +150,6 @@ spec fn has_stranded_soil(to_dispose: [Disposal], to_buy: [Purchase]) -> Bool {
 }
 
 // ## For the helpers' claims
-
-spec fn is_source(source: Source, book: Book, calibration: Calibration) -> Bool {
-  identical(source.area, book.area)
-    and book.area.soil() is some(soil)
-    and source.factors == calibration.exact_factors(soil.material_id)
-    and source.available == to_move(book, calibration)
-}
-
-spec fn is_need(need: Need, book: Book, calibration: Calibration) -> Bool {
-  identical(need.area, book.area)
-    and book.area.purpose is :fill(_, _)
-    and need.wanted == to_move(book, calibration)
-}
-
-spec fn are_distinct<T: Exact>(items: [T], id: fn(T) -> Int) -> Bool {
-  every later in 0..items.size {
-    every earlier in 0..later { id(items[earlier]) != id(items[later]) }
-  }
-}
 
 spec fn describes(suggested: SuggestedHaul, source: Source, need: Need, compacted: Int) -> Bool {
   gives(source.area, suggested.from_area_id, suggested.material_id)

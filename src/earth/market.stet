@@ -1,6 +1,7 @@
 // The tips and suppliers that a priced plan can use.
 import ./book { Book }
 import ./calibration { Calibration }
+import ./ids { are_distinct }
 import ./layout { Area }
 import ./prices { Price, Rate }
 import ./progress
@@ -37,9 +38,7 @@ pub spec fn fee_at(tip: Area, from: Area) -> Price? {
 }
 
 pub fn Market.new(books: [Book], calibration: Calibration, rate: Rate) -> Market {
-  require every later in 0..books.size {
-    every earlier in 0..later { books[earlier].area.id != books[later].area.id }
-  }
+  require are_distinct(books, book => book.area.id)
 
   claim result.rate == rate
   claim every tip in result.tips {
@@ -54,11 +53,7 @@ pub fn Market.new(books: [Book], calibration: Calibration, rate: Rate) -> Market
     any book in books { is_supplier(supplier, book, calibration) }
   }
 
-  claim every later in 0..result.suppliers.size {
-    every earlier in 0..later {
-      result.suppliers[earlier].area.id != result.suppliers[later].area.id
-    }
-  }
+  claim are_distinct(result.suppliers, supplier => supplier.area.id)
 
   var tips = List<Area>(), suppliers = List<Supplier>()
   for at, book in books {

@@ -92,6 +92,13 @@ fn scaled(volume: Volume, times: Factor, over: Factor) -> Volume {
     else panic("a site's volumes are far too small to overflow")
 }
 
+// To the nearest cubic metre, or the even one at a tie.
+pub fn whole(volume: Volume) -> Int {
+  claim result == nearest(volume.units, 100)
+
+  volume.to_int(:half_even)
+}
+
 // Converting a volume and converting it back neither loses nor invents soil, beyond rounding.
 // It's only here to be proved.
 pub fn conversions_undo_each_other(factors: Factors, volume: Volume) -> Bool {
