@@ -1,18 +1,18 @@
 // How a site will end: the hauls that are left, and the soil to dispose of or to buy. It's an
 // estimate, so volumes are whole cubic metres. The optional fields are there just when the site has
 // a rate.
-part forecast_terms
+part forecast_lines, forecast_costs, forecast_terms, forecast_proofs
 
 import json { Json }
 import ./book { Book }
 import ./calibration { Calibration }
-import ./hauls
+import ./hauls { Plan, PricedPlan }
 import ./ids { are_distinct }
 import ./layout { Area, Soil }
 import ./market { Market, Supplier, fee_at, is_supplier, left_to_sell }
 import ./prices { Rate, exact_cost }
 import ./soil { Factors, SoilType, Volume, nearest, whole }
-import ./work { Haul, Need, Order, Source, to_move }
+import ./work { Haul, Need, Order, Source, to_move, would_take }
 
 // A site has both if its spare soil is forbidden in the fills that are short.
 pub type Outcome = balanced | surplus | shortfall | surplus_and_shortfall
@@ -27,15 +27,15 @@ pub data SuggestedHaul {
   cost: Int? = none,
 }
 
-// The last three are `some(none)`, which is sent as null, if no tip has a fee for this soil.
 pub data Disposal {
   area_id: Int,
   material_id: Int,
   loose_m3: Int,
-  tip_id: Int?? = none,
-  distance_m: Int?? = none,
-  cost: Int?? = none,
+  destination: Destination = :unpriced,
 }
+
+pub type Destination = unpriced | no_tip | tip(TipTrip)
+pub data TipTrip { tip_id: Int, distance_m: Int, cost: Int }
 
 // Any one of the choices would finish the fill.
 pub data Purchase {
@@ -65,6 +65,35 @@ pub data Forecast is Json {
   to_buy: List<Purchase>,
   cost: Int? = none,
   complete: Bool? = none,
+}
+
+// A disposal as it's sent. A none is left out, and `some(none)` is null.
+data SentDisposal is Json {
+  area_id: Int,
+  material_id: Int,
+  loose_m3: Int,
+  tip_id: Int?? = none,
+  distance_m: Int?? = none,
+  cost: Int?? = none,
+}
+
+Disposal is StandIn {
+  As = SentDisposal
+  fn stand_in(self) -> SentDisposal { @sent() }
+
+  // A forecast is never read back.
+  fn from_stand_in(take _sent: SentDisposal) -> Disposal? { none }
+}
+
+fn Disposal.sent(self) -> SentDisposal {
+  claim shows(result, self)
+
+  line = SentDisposal { area_id: @area_id, material_id: @material_id, loose_m3: @loose_m3 }
+  match @destination {
+    :unpriced => line
+    :no_tip => SentDisposal { ..line, tip_id: some(none), distance_m: some(none), cost: some(none) }
+    :tip(TipTrip { tip_id, distance_m, cost }) => SentDisposal { ..line, tip_id, distance_m, cost }
+  }
 }
 
 // `soils` is all of the site's materials.
@@ -189,271 +218,18 @@ pub fn forecast(
   }
 
   (sources, needs) = work.find(books, calibration)
-  market = rate.map(per_m3_km => Market(books, calibration, per_m3_km))
-  plan = hauls.plan(sources, needs, market)
-  suggested = suggestions(plan.hauls, sources, needs, rate)
-  to_dispose = disposals(sources, plan.spare, market)
-  to_buy = purchases(needs, plan.lacking, plan.orders, soils, calibration, market)
-  Forecast {
-    outcome: outcome(not to_dispose.is_empty(), not to_buy.is_empty()),
-    surplus_loose_m3: to_dispose.sum(disposal => disposal.loose_m3),
-    shortfall_compacted_m3: to_buy.sum(purchase => purchase.compacted_m3),
-    cost: rate.map(_ => total_cost(suggested, to_dispose, to_buy)),
-    complete: rate.map(_ => is_complete(to_dispose, to_buy)),
-    hauls: suggested,
-    to_dispose,
-    to_buy,
-  }
-}
-
-fn total_cost(suggested: [SuggestedHaul], to_dispose: [Disposal], to_buy: [Purchase]) -> Int {
-  claim result == sum_of_lines(suggested, to_dispose, to_buy)
-
-  suggested.sum(haul => haul.cost else 0)
-    + to_dispose.sum(disposal => if disposal.cost is some(some(cost)) { cost } else { 0 })
-    + to_buy.sum(purchase => if purchase.orders is some(orders) {
-      orders.sum(order => order.cost)
-    } else {
-      0
-    })
-}
-
-fn is_complete(to_dispose: [Disposal], to_buy: [Purchase]) -> Bool {
-  to_dispose.all(disposal => disposal.tip_id is some(some(_)))
-    and to_buy.all(purchase => purchase.unsourced_m3 == 0)
-}
-
-table outcome(has_spare: Bool, is_short: Bool) -> Outcome {
-  false | false => :balanced
-  true  | false => :surplus
-  false | true  => :shortfall
-  true  | true  => :surplus_and_shortfall
-}
-
-fn disposals(sources: [Source], spare: [Int], market: Market?) -> List<Disposal> {
-  proved require spare.size == sources.size and every amount in spare { amount >= 0 }
-  proved require are_distinct(sources, source => source.area.id)
-
-  claim every disposal in result {
-    disposal.loose_m3 > 0 and any i in 0..sources.size {
-      spare[i] > 0 and gives(sources[i].area, disposal.area_id, disposal.material_id)
-    }
+  per_m3_km = rate else {
+    plan = hauls.plan(sources, needs)
+    found = lines_of(plan, sources, needs, soils, calibration)
+    proof accounts_for_the_work(found, plan, sources, needs, books, soils, calibration)
+    return found
   }
 
-  claim every disposal in result {
-    any source in sources {
-      source.area.id == disposal.area_id and uses_market(disposal, source.area, market)
-    }
-  }
-
-  claim every i in 0..sources.size {
-    disposed_from(result, sources[i].area.id) == as_loose(spare[i], sources[i].factors)
-  }
-
-  var to_dispose = List<Disposal>()
-  for at, source in sources {
-    // The sources so far have their spare soil listed, and the others have nothing yet.
-    invariant every i in 0..sources.size {
-      disposed_from(to_dispose, sources[i].area.id)
-        == if i < at { as_loose(spare[i], sources[i].factors) } else { 0 }
-    }
-
-    if spare[at] == 0 { continue }
-    to_dispose.push(disposal_of(source, spare[at], market))
-  }
-
-  to_dispose
-}
-
-fn disposal_of(source: Source, compacted: Int, market: Market?) -> Disposal {
-  claim gives(source.area, result.area_id, result.material_id)
-  claim result.loose_m3 == as_loose(compacted, source.factors)
-    and if compacted > 0 { result.loose_m3 > 0 }
-  claim uses_market(result, source.area, market)
-
-  loose_m3 = in_trucks(compacted, source.factors)
-  unpriced = Disposal { area_id: source.area.id, material_id: material_of(source), loose_m3 }
-  priced = market else return unpriced
-  tip = priced.best_tip(source.area)
-  Disposal {
-    ..unpriced,
-    tip_id: some(tip?.tip_id),
-    distance_m: some(tip.map(best => Int(best.distance_m))),
-    cost: some(tip.map(best => prices.line_cost(loose_m3, best.fee, priced.rate, best.distance_m))),
-  }
-}
-
-fn purchases(
-  needs: [Need],
-  lacking: [Int],
-  orders: [List<Order>],
-  soils: [Soil],
-  calibration: Calibration,
-  market: Market?,
-) -> List<Purchase> {
-  proved require lacking.size == needs.size and every amount in lacking { amount >= 0 }
-  proved require are_distinct(needs, need => need.area.id)
-  proved require if market is some(priced) {
-    hauls.are_sound(orders, priced.suppliers, needs, lacking)
-      and are_distinct(priced.suppliers, supplier => supplier.area.id)
-  }
-
-  claim every purchase in result {
-    any need in needs {
-      need.area.id == purchase.area_id and buys_in_market(purchase, need.area, market)
-    }
-  }
-
-  claim every id: Int { is_supplier_id(id, market) or sold_by(result, id) == 0 }
-  claim if market is some(priced) {
-    every k, supplier in priced.suppliers {
-      sold_by(result, supplier.area.id) == orders.sum(one_fill => hauls.ordered_from(one_fill, k))
-    }
-  }
-
-  claim every purchase in result {
-    purchase.compacted_m3 > 0 and any j in 0..needs.size {
-      lacking[j] > 0 and is_for(purchase, needs[j].area, soils, calibration)
-    }
-  }
-
-  claim every j in 0..needs.size { bought_for(result, needs[j].area.id) == lacking[j] }
-
-  var to_buy = List<Purchase>()
-  for at, need in needs {
-    // The fills so far have what they lack listed, and the others have nothing yet.
-    invariant every j in 0..needs.size {
-      bought_for(to_buy, needs[j].area.id) == if j < at { lacking[j] } else { 0 }
-    }
-
-    // Each supplier has sold what the fills so far order from it.
-    invariant every id: Int { is_supplier_id(id, market) or sold_by(to_buy, id) == 0 }
-    invariant if market is some(priced) {
-      every k, supplier in priced.suppliers {
-        sold_by(to_buy, supplier.area.id)
-          == orders[..at].sum(one_fill => hauls.ordered_from(one_fill, k))
-      }
-    }
-
-    if lacking[at] == 0 { continue }
-    :fill(forbids, _) = need.area.purpose else panic("only a fill needs soil")
-    choices = choices_for(lacking[at], forbids, soils, calibration)
-    unpriced = Purchase { area_id: need.area.id, compacted_m3: lacking[at], choices }
-    to_buy.push(
-      if market is some(priced) {
-        with_orders(unpriced, need, orders[at], priced)
-      } else {
-        unpriced
-      }
-    )
-  }
-
-  to_buy
-}
-
-fn with_orders(unpriced: Purchase, need: Need, orders: [Order], market: Market) -> Purchase {
-  proved require hauls.suits(orders, market.suppliers, need, unpriced.compacted_m3)
-  proved require are_distinct(market.suppliers, supplier => supplier.area.id)
-
-  claim result.area_id == unpriced.area_id
-    and result.compacted_m3 == unpriced.compacted_m3
-    and result.choices == unpriced.choices
-  claim buys_in_market(result, need.area, market)
-  claim every id: Int { is_supplier_id(id, market) or sold_in(result, id) == 0 }
-  claim every k, supplier in market.suppliers {
-    sold_in(result, supplier.area.id) == hauls.ordered_from(orders, k)
-  }
-
-  Purchase {
-    ..unpriced,
-    orders: orders.map(
-      order => suggested_order(market.suppliers[order.supplier], need, order.amount, market.rate)
-    ),
-    unsourced_m3: unpriced.compacted_m3 - orders.sum(order => Int(order.amount)),
-  }
-}
-
-fn suggested_order(supplier: Supplier, need: Need, compacted: Int, rate: Rate) -> SuggestedOrder {
-  claim is_order(result, supplier, rate) and result.compacted_m3 == compacted
-
-  loose_m3 = in_trucks(compacted, supplier.factors)
-  distance_m = layout.whole_distance(supplier.area, need.area)
-  SuggestedOrder {
-    supplier_id: supplier.area.id,
-    loose_m3,
-    compacted_m3: compacted,
-    distance_m,
-    cost: prices.line_cost(loose_m3, supplier.price, rate, distance_m),
-  }
-}
-
-fn choices_for(
-  compacted: Int,
-  forbids: [SoilType],
-  soils: [Soil],
-  calibration: Calibration,
-) -> List<Choice> {
-  claim every choice in result {
-    soils.any(soil => soil.material_id == choice.material_id and not forbids.has(soil.soil_type))
-  }
-
-  claim result.size == soils.count(soil => not forbids.has(soil.soil_type))
-  claim offers(result, compacted, forbids, soils, calibration)
-
-  soils.filter(soil => not forbids.has(soil.soil_type)).map(soil => Choice {
-    material_id: soil.material_id,
-    loose_m3: in_trucks(compacted, calibration.factors(soil.material_id)),
-  })
-}
-
-fn suggestions(
-  planned: [Haul],
-  sources: [Source],
-  needs: [Need],
-  rate: Rate?,
-) -> List<SuggestedHaul> {
-  proved require every haul in planned { haul.source < sources.size and haul.need < needs.size }
-  proved require are_distinct(sources, source => source.area.id)
-    and are_distinct(needs, need => need.area.id)
-
-  claim result.size == planned.size and every k, haul in planned {
-    describes(result[k], sources[haul.source], needs[haul.need], haul.amount)
-  }
-
-  claim every i in 0..sources.size {
-    hauled_from(result, sources[i].area.id) == hauls.taken_from(planned, i)
-  }
-
-  claim every j in 0..needs.size {
-    hauled_to(result, needs[j].area.id) == hauls.brought_to(planned, j)
-  }
-
-  planned.map(haul => suggestion(sources[haul.source], needs[haul.need], haul.amount, rate))
-}
-
-fn suggestion(source: Source, need: Need, compacted: Int, rate: Rate?) -> SuggestedHaul {
-  claim describes(result, source, need, compacted)
-
-  loose_m3 = in_trucks(compacted, source.factors)
-  distance_m = layout.whole_distance(source.area, need.area)
-  SuggestedHaul {
-    from_area_id: source.area.id,
-    to_area_id: need.area.id,
-    material_id: material_of(source),
-    loose_m3,
-    compacted_m3: compacted,
-    distance_m,
-    cost: rate.map(per_m3_km => prices.line_cost(loose_m3, 0, per_m3_km, distance_m)),
-  }
-}
-
-fn material_of(source: Source) -> Int {
-  source.area.soil()?.material_id else panic("a source has soil")
-}
-
-fn in_trucks(compacted: Int, factors: Factors) -> Int {
-  claim result == as_loose(compacted, factors)
-  claim if compacted > 0 { result > 0 }
-
-  whole(factors.loose_from_compacted(Volume(compacted)))
+  market = Market(books, calibration, per_m3_km)
+  PricedPlan { plan, orders } = hauls.priced_plan(sources, needs, market)
+  unpriced = lines_of(plan, sources, needs, soils, calibration)
+  found = with_costs(unpriced, sources, needs, orders, market)
+  proof accounts_for_the_work(found, plan, sources, needs, books, soils, calibration)
+  proof keeps_within_stocks(found, plan, sources, needs, orders, market, books, calibration)
+  found
 }

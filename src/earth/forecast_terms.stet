@@ -25,10 +25,6 @@ spec fn gives(area: Area, area_id: Int, material_id: Int) -> Bool {
   area.id == area_id and area.soil() is some(soil) and soil.material_id == material_id
 }
 
-spec fn would_take(to: Area, from: Area) -> Bool {
-  to.purpose is :fill(forbids, _) and from.soil() is some(soil) and not forbids.has(soil.soil_type)
-}
-
 // The choices are the materials that aren't forbidden, each with as much as would finish the fill.
 spec fn offers(
   choices: [Choice],
@@ -57,29 +53,32 @@ spec fn is_unpriced(found: Forecast) -> Bool {
   found.cost is none
     and found.complete is none
     and found.hauls.all(haul => haul.cost is none)
-    and found.to_dispose.all(
-      disposal => disposal.tip_id is none and disposal.distance_m is none and disposal.cost is none
-    )
+    and found.to_dispose.all(disposal => disposal.destination is :unpriced)
     and found.to_buy.all(purchase => purchase.orders is none and purchase.unsourced_m3 is none)
 }
 
 spec fn goes_to(disposal: Disposal, from: Area, tip: Area, rate: Rate) -> Bool {
   fee_at(tip, from) is some(fee)
-    and disposal.tip_id is some(some(tip_id))
-    and tip_id == tip.id
-    and disposal.distance_m is some(some(metres))
-    and disposal.cost is some(some(cost))
-    and cost == exact_cost(disposal.loose_m3, fee, rate, metres)
+    and disposal.destination is :tip(trip)
+    and trip.tip_id == tip.id
+    and trip.cost == exact_cost(disposal.loose_m3, fee, rate, trip.distance_m)
 }
 
-spec fn goes_nowhere(disposal: Disposal) -> Bool {
-  disposal.tip_id is some(none)
-    and disposal.distance_m is some(none)
-    and disposal.cost is some(none)
+// The three priced fields are all left out, all null, or all the trip's.
+spec fn shows(sent: SentDisposal, disposal: Disposal) -> Bool {
+  sent.area_id == disposal.area_id
+    and sent.material_id == disposal.material_id
+    and sent.loose_m3 == disposal.loose_m3
+    and match (disposal.destination, sent.tip_id, sent.distance_m, sent.cost) {
+      (:unpriced, none, none, none) | (:no_tip, some(none), some(none), some(none)) => true
+      (:tip(trip), some(some(tip_id)), some(some(metres)), some(some(cost))) =>
+        tip_id == trip.tip_id and metres == trip.distance_m and cost == trip.cost
+      else => false
+    }
 }
 
 spec fn is_tipped(disposal: Disposal, from: Area, books: [Book], rate: Rate) -> Bool {
-  if goes_nowhere(disposal) {
+  if disposal.destination is :no_tip {
     every book in books { fee_at(book.area, from) is none }
   } else {
     any book in books { goes_to(disposal, from, book.area, rate) }
@@ -136,7 +135,7 @@ spec fn sum_of_lines(
   to_buy: [Purchase],
 ) -> Int {
   suggested.sum(haul => haul.cost else 0)
-    + to_dispose.sum(disposal => if disposal.cost is some(some(cost)) { cost } else { 0 })
+    + to_dispose.sum(disposal => if disposal.destination is :tip(trip) { trip.cost } else { 0 })
     + to_buy.sum(purchase => if purchase.orders is some(orders) {
       orders.sum(order => order.cost)
     } else {
@@ -145,44 +144,6 @@ spec fn sum_of_lines(
 }
 
 spec fn has_stranded_soil(to_dispose: [Disposal], to_buy: [Purchase]) -> Bool {
-  to_dispose.any(disposal => disposal.tip_id is some(none))
+  to_dispose.any(disposal => disposal.destination is :no_tip)
     or to_buy.any(purchase => purchase.unsourced_m3 is some(unsourced) and unsourced > 0)
-}
-
-// ## For the helpers' claims
-
-spec fn describes(suggested: SuggestedHaul, source: Source, need: Need, compacted: Int) -> Bool {
-  gives(source.area, suggested.from_area_id, suggested.material_id)
-    and suggested.to_area_id == need.area.id
-    and suggested.compacted_m3 == compacted
-    and suggested.loose_m3 == as_loose(compacted, source.factors)
-}
-
-spec fn uses_market(disposal: Disposal, from: Area, market: Market?) -> Bool {
-  priced = market
-    else return disposal.tip_id is none and disposal.distance_m is none and disposal.cost is none
-  if goes_nowhere(disposal) {
-    every tip in priced.tips { fee_at(tip, from) is none }
-  } else {
-    any tip in priced.tips { goes_to(disposal, from, tip, priced.rate) }
-  }
-}
-
-spec fn is_order(order: SuggestedOrder, supplier: Supplier, rate: Rate) -> Bool {
-  order.supplier_id == supplier.area.id
-    and order.loose_m3 == as_loose(order.compacted_m3, supplier.factors)
-    and order.cost == exact_cost(order.loose_m3, supplier.price, rate, order.distance_m)
-}
-
-spec fn buys_in_market(purchase: Purchase, fill: Area, market: Market?) -> Bool {
-  priced = market else return purchase.orders is none and purchase.unsourced_m3 is none
-  adds_up(purchase) and purchase.orders is some(orders) and every order in orders {
-    order.compacted_m3 > 0 and any supplier in priced.suppliers {
-      is_order(order, supplier, priced.rate) and not hauls.is_forbidden(supplier.area, fill)
-    }
-  }
-}
-
-spec fn is_supplier_id(id: Int, market: Market?) -> Bool {
-  market is some(priced) and any supplier in priced.suppliers { supplier.area.id == id }
 }

@@ -4,16 +4,13 @@ import ./layout { Area }
 import ./market { Market, Supplier }
 import ./priced_trips
 import ./shortest_trips
-import ./work { Haul, Need, Order, Source }
+import ./work { Haul, Need, Order, Source, would_take }
 
-// `spare` has an amount for each source, and `lacking` one for each need. With a market, `orders`
-// has a list for each need, which covers some or all of what it lacks.
-pub data Plan {
-  hauls: List<Haul>,
-  spare: List<Int>,
-  lacking: List<Int>,
-  orders: List<List<Order>> = [],
-}
+// `spare` has an amount for each source, and `lacking` one for each need.
+pub data Plan { hauls: List<Haul>, spare: List<Int>, lacking: List<Int> }
+
+// `orders` has a list for each need, which covers some or all of what it lacks.
+pub data PricedPlan { plan: Plan, orders: List<List<Order>> }
 
 pub spec fn is_forbidden(from: Area, to: Area) -> Bool {
   from.soil() is some(soil) and to.purpose is :fill(forbids, _) and forbids.has(soil.soil_type)
@@ -56,37 +53,56 @@ pub spec fn are_sound(
     }
 }
 
-pub fn plan(sources: [Source], needs: [Need], market: Market? = none) -> Plan {
-  claim every haul in result.hauls {
-    haul.source < sources.size
-      and haul.need < needs.size
-      and not is_forbidden(sources[haul.source].area, needs[haul.need].area)
+// The hauls are allowed, and no soil is lost or invented. Nothing is bought for a fill while soil
+// that could go there is thrown away.
+pub spec fn shares_out(plan: Plan, sources: [Source], needs: [Need]) -> Bool {
+  plan.spare.size == sources.size
+    and plan.lacking.size == needs.size
+    and (every haul in plan.hauls {
+      haul.amount > 0
+        and haul.source < sources.size
+        and haul.need < needs.size
+        and not is_forbidden(sources[haul.source].area, needs[haul.need].area)
+    })
+    and (every i, source in sources {
+      plan.spare[i] >= 0 and taken_from(plan.hauls, i) + plan.spare[i] == source.available
+    })
+    and (every j, need in needs {
+      plan.lacking[j] >= 0 and brought_to(plan.hauls, j) + plan.lacking[j] == need.wanted
+    })
+    and every i, source in sources {
+      every j, need in needs {
+        plan.spare[i] == 0
+          or plan.lacking[j] == 0
+          or source.area.id == need.area.id
+          or not would_take(need.area, source.area)
+      }
+    }
+}
+
+pub fn plan(sources: [Source], needs: [Need]) -> Plan {
+  claim shares_out(result, sources, needs)
+
+  checked(shortest_trips.cheapest(sources, needs), sources, needs)
+}
+
+pub fn priced_plan(sources: [Source], needs: [Need], market: Market) -> PricedPlan {
+  claim shares_out(result.plan, sources, needs)
+  claim are_sound(result.orders, market.suppliers, needs, result.plan.lacking)
+
+  (hauls, orders) = priced_trips.cheapest(sources, needs, market)
+  proposed = PricedPlan { plan: checked(hauls, sources, needs), orders }
+  if not has_sound_orders(proposed, market.suppliers, needs) {
+    panic("the solver's orders break a rule")
   }
 
-  claim every haul in result.hauls { haul.amount > 0 }
+  proposed
+}
 
-  // No soil is lost or invented.
-  claim result.spare.size == sources.size and result.lacking.size == needs.size
-  claim every i in 0..sources.size {
-    result.spare[i] >= 0 and taken_from(result.hauls, i) + result.spare[i] == sources[i].available
-  }
-
-  claim every j in 0..needs.size {
-    result.lacking[j] >= 0 and brought_to(result.hauls, j) + result.lacking[j] == needs[j].wanted
-  }
-
-  // Nothing is bought for a fill while soil that could go there is thrown away.
+// The plan that makes these hauls.
+fn checked(hauls: [Haul], sources: [Source], needs: [Need]) -> Plan {
+  claim shares_out(result, sources, needs)
   claim wastes_nothing(result, sources, needs)
-
-  claim if market is some(priced) {
-    are_sound(result.orders, priced.suppliers, needs, result.lacking)
-  }
-
-  (hauls, orders) = if market is some(priced) {
-    priced_trips.cheapest(sources, needs, priced)
-  } else {
-    (shortest_trips.cheapest(sources, needs), [])
-  }
 
   var spare = sources.map(source => Int(source.available))
   var lacking = needs.map(need => Int(need.wanted))
@@ -105,12 +121,8 @@ pub fn plan(sources: [Source], needs: [Need], market: Market? = none) -> Plan {
     lacking[haul.need] -= haul.amount
   }
 
-  proposed = Plan { hauls, spare, lacking, orders }
+  proposed = Plan { hauls, spare, lacking }
   if not is_sound(proposed, sources, needs) { panic("the solver's hauls break a rule") }
-  if market is some(priced) and not has_sound_orders(proposed, priced.suppliers, needs) {
-    panic("the solver's orders break a rule")
-  }
-
   proposed
 }
 
@@ -126,22 +138,24 @@ fn is_sound(plan: Plan, sources: [Source], needs: [Need]) -> Bool {
     and wastes_nothing(plan, sources, needs)
 }
 
-fn has_sound_orders(plan: Plan, suppliers: [Supplier], needs: [Need]) -> Bool {
-  proved require plan.lacking.size == needs.size
+fn has_sound_orders(priced: PricedPlan, suppliers: [Supplier], needs: [Need]) -> Bool {
+  proved require priced.plan.lacking.size == needs.size
 
-  claim if result { are_sound(plan.orders, suppliers, needs, plan.lacking) }
+  claim if result {
+    are_sound(priced.orders, suppliers, needs, priced.plan.lacking)
+  }
 
-  plan.orders.size == needs.size
+  priced.orders.size == needs.size
     and (every j in 0..needs.size {
-      plan.orders[j].all(
+      priced.orders[j].all(
         order => order.amount > 0
           and order.supplier < suppliers.size
           and needs[j].takes_from(suppliers[order.supplier].area)
-      ) and plan.orders[j].sum(order => Int(order.amount)) <= plan.lacking[j]
+      ) and priced.orders[j].sum(order => Int(order.amount)) <= priced.plan.lacking[j]
     })
     and every k in 0..suppliers.size {
       suppliers[k].available is not some(most)
-        or plan.orders.sum(orders => orders.sum(order => if order.supplier == k {
+        or priced.orders.sum(orders => orders.sum(order => if order.supplier == k {
           Int(order.amount)
         } else {
           0

@@ -78,11 +78,9 @@ test "the check refuses each kind of bad order" {
 }
 
 // Two fills each lack 5, and order these amounts from the first supplier.
-fn ordering(amounts: [u32; 2]) -> Plan {
-  Plan {
-    hauls: [],
-    spare: [],
-    lacking: [5, 5],
+fn ordering(amounts: [u32; 2]) -> PricedPlan {
+  PricedPlan {
+    plan: Plan { hauls: [], spare: [], lacking: [5, 5] },
     orders: amounts.map(amount => [Order { supplier: 0, amount }].list()),
   }
 }

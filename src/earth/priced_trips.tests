@@ -156,9 +156,9 @@ fn planned_amounts(site: SmallSite) -> List<Int> {
     tip(8 + t, [], fees, dump.at * 1000)
   })
 
-  found = hauls.plan(sources, needs, Market { rate: 0.5, tips, suppliers })
+  found = hauls.priced_plan(sources, needs, Market { rate: 0.5, tips, suppliers })
   var amounts = List.filled(15, 0)
-  for haul in found.hauls { amounts[3 * haul.source + haul.need] += haul.amount }
+  for haul in found.plan.hauls { amounts[3 * haul.source + haul.need] += haul.amount }
   for j, orders in found.orders {
     for order in orders { amounts[9 + 3 * order.supplier + j] += order.amount }
   }

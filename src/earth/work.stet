@@ -18,6 +18,10 @@ pub data Order { supplier: Size, amount: u32 }
 
 pub fn Need.takes_from(self, area: Area) -> Bool { layout.trip_refusal(area, @area) is none }
 
+pub spec fn would_take(to: Area, from: Area) -> Bool {
+  to.purpose is :fill(forbids, _) and from.soil() is some(soil) and not forbids.has(soil.soil_type)
+}
+
 // What remains in an area, in hundredths of its own measure.
 spec fn left_in(book: Book, calibration: Calibration) -> Int {
   now = progress.exact_volume(book, calibration)
@@ -56,29 +60,37 @@ spec fn is_need(need: Need, book: Book, calibration: Calibration) -> Bool {
     and need.wanted == to_move(book, calibration)
 }
 
+// Each source and need is a different one of the books, and each book that has work left is one.
+pub spec fn is_all_that_is_left(
+  sources: [Source],
+  needs: [Need],
+  books: [Book],
+  calibration: Calibration,
+) -> Bool {
+  are_distinct(sources, source => source.area.id)
+    and are_distinct(needs, need => need.area.id)
+    and (every source in sources {
+      any book in books { is_source(source, book, calibration) }
+    })
+    and (every need in needs {
+      any book in books { is_need(need, book, calibration) }
+    })
+    and every book in books {
+      left_in(book, calibration) <= 0
+        or (any source in sources { is_source(source, book, calibration) })
+        or (any need in needs { is_need(need, book, calibration) })
+    }
+}
+
 // An area that's past its design, or a pile that's overdrawn, has nothing left to give or take.
 pub fn find(books: [Book], calibration: Calibration) -> (List<Source>, List<Need>) {
   proved require are_distinct(books, book => book.area.id)
 
-  claim are_distinct(result.0, source => source.area.id)
-    and are_distinct(result.1, need => need.area.id)
-  claim every source in result.0 {
-    any book in books { is_source(source, book, calibration) }
-  }
-
-  claim every need in result.1 {
-    any book in books { is_need(need, book, calibration) }
-  }
-
-  claim every book in books {
-    left_in(book, calibration) <= 0
-      or (any source in result.0 { is_source(source, book, calibration) })
-      or (any need in result.1 { is_need(need, book, calibration) })
-  }
+  claim is_all_that_is_left(result.0, result.1, books, calibration)
 
   var sources = List<Source>(), needs = List<Need>()
   for at, book in books {
-    // The claims above hold for the books so far.
+    // The claim above holds for the books so far.
     invariant are_distinct(sources, source => source.area.id)
       and are_distinct(needs, need => need.area.id)
     invariant every source in sources {
