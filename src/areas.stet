@@ -24,12 +24,23 @@ pub fn add_routes(edit router: http.Router<Text>) {
   router.change("DELETE /sites/:site/areas/:id", remove_area)
 }
 
-table Kind   | has_material: Bool | has_design: Bool {
-  excavation | true               | true
-  stockpile  | true               | false
-  fill       | false              | true
-  supplier   | true               | false
-  tip        | false              | false
+type Use = needed | optional | refused
+
+fn Use.allows(self, is_sent: Bool) -> Bool {
+  match self {
+    :needed => is_sent
+    :optional => true
+    :refused => not is_sent
+  }
+}
+
+// Which fields each kind of area has. `offer` is `price` and `stock_m3`.
+table Kind   | material: Use | design: Use | forbids: Use | fees: Use | offer: Use {
+  excavation | :needed       | :needed     | :refused     | :refused  | :refused
+  stockpile  | :needed       | :refused    | :refused     | :refused  | :refused
+  fill       | :refused      | :needed     | :needed      | :refused  | :refused
+  supplier   | :needed       | :refused    | :refused     | :refused  | :optional
+  tip        | :refused      | :refused    | :optional    | :optional | :refused
 }
 
 Kind is Json
@@ -61,17 +72,17 @@ data Description is Json, Row {
 }
 
 fn Description.check_fields(self) {
-  if (@material_id is not none) != @kind.has_material {
+  if not @kind.material.allows(@material_id is not none) {
     fail error.bad_request(
       "material_id is needed for an excavation, a stockpile or a supplier, and only those."
     )
   }
 
-  if (@design_m3 is not none) != @kind.has_design {
+  if not @kind.design.allows(@design_m3 is not none) {
     fail error.bad_request("design_m3 is needed for an excavation or a fill, and only those.")
   }
 
-  if @kind is not :tip and (@forbids is not none) != (@kind is :fill) {
+  if not @kind.forbids.allows(@forbids is not none) {
     fail error.bad_request("forbids is needed for a fill, and is only for a fill or a tip.")
   }
 
@@ -80,8 +91,8 @@ fn Description.check_fields(self) {
     fail error.bad_request("forbids names a type twice.")
   }
 
+  if not @kind.fees.allows(@fees is not none) { fail error.bad_request("fees is only for a tip.") }
   if @fees is some(fees) {
-    if @kind is not :tip { fail error.bad_request("fees is only for a tip.") }
     if by_type(fees.value) is none {
       fail error.bad_request("fees names an unknown type of soil.")
     }
@@ -91,7 +102,7 @@ fn Description.check_fields(self) {
     }
   }
 
-  if (@price is not none or @stock_m3 is not none) and @kind is not :supplier {
+  if not @kind.offer.allows(@price is not none or @stock_m3 is not none) {
     fail error.bad_request("price and stock_m3 are only for a supplier.")
   }
 }

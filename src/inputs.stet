@@ -1,5 +1,6 @@
 // What several routes read from a request.
 import error
+import format
 import url
 import server/http
 import server/owned
@@ -10,16 +11,20 @@ pub type Name = Text where 1 <= it.char_count() <= 100
 pub type Paging = owned.Wanted<500>
 
 // The library ignores a query's unknown names, so a misspelt filter would list everything. Each
-// route that answers a GET starts with one of these two.
+// route that answers a GET starts with one of these three.
 
-// `filters` is the names that the list takes, besides those of `Paging`.
-pub fn check_list_query(request: http.Request, filters: List<Text> = []) {
-  check_query(request, ["after", "limit"] + filters)
+pub fn check_list_query(request: http.Request) { check_query(request, names_in<Paging>) }
+
+// For a list that also takes the fields of `Filter`.
+pub fn check_filtered_query<Filter: http.Query>(request: http.Request) {
+  check_query(request, names_in<Paging> + names_in<Filter>)
 }
 
 pub fn check_no_query(request: http.Request) { check_query(request, []) }
 
-fn check_query(request: http.Request, names: [Text]) {
+const names_in<T: http.Query>: List<Str> = format.names_of<T, http.InQuery>()
+
+fn check_query(request: http.Request, names: [Str]) {
   query = request.target().cut('?').1 else return
   if url.parse_query(query).first_where(sent => not names.has(sent.name)) is some(unknown) {
     fail error.with_field(error.bad_request("it isn't a parameter of this route"), unknown.name)

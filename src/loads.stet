@@ -63,6 +63,8 @@ fn StoredLoad.view(self, from: Area, to: Area, rate: Rate?) -> LoadView {
 type SoughtTicket = Text where not it.is_empty(), "can't be empty"
 
 data Filter { area_id: Int? = none, ticket: SoughtTicket? = none }
+
+// Without this option, `?ticket=` would be read as no filter, and would list everything.
 Filter is http.Query { null_is_none = false }
 
 fn list_loads(
@@ -76,7 +78,7 @@ fn list_loads(
     every load in result.items { load.cost is none }
   }
 
-  inputs.check_list_query(request, filters: ["area_id", "ticket"])
+  inputs.check_filtered_query<Filter>(request)
   var rows = access.visible_loads(member)
   if filter.area_id is some(id) {
     rows = rows.where("from_area_id = {id} or to_area_id = {id}")

@@ -17,7 +17,9 @@ import ./haul_rate
 const loads_per_read = 5000
 
 data StoredSurvey is Row { id: Int, area_id: Int, flown_at: Moment, volume_m3: AreaVolume }
-data StoredLoad is Row { id: Int, load: Load }
+
+// The id is where the next read goes on from.
+data NumberedLoad is Row { id: Int, load: Load }
 
 // `tx` has to be a snapshot, since this takes many reads.
 pub fn read_ledger(edit tx: Tx, member: Member) -> Ledger {
@@ -36,7 +38,7 @@ pub fn read_ledger(edit tx: Tx, member: Member) -> Ledger {
 
   var ledger = Ledger(books.values()), last_id = 0
   loop {
-    batch = tx.all<StoredLoad>("""
+    batch = tx.all<NumberedLoad>("""
       select id, from_area_id, to_area_id, loose_m3, left_at, arrived_at from {loads}
       where voided_at is null and id > {last_id} order by id limit {loads_per_read}
       """)

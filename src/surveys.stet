@@ -33,6 +33,8 @@ data SurveyView is Json, Row {
 }
 
 data Filter { area_id: Int? = none }
+
+// Without this option, `?area_id=` would be read as no filter, and would list everything.
 Filter is http.Query { null_is_none = false }
 
 fn list_surveys(
@@ -42,7 +44,7 @@ fn list_surveys(
   filter: Filter,
   paging: Paging,
 ) -> Page<SurveyView> {
-  inputs.check_list_query(request, filters: ["area_id"])
+  inputs.check_filtered_query<Filter>(request)
   var rows = access.surveys(member)
   if filter.area_id is some(id) { rows = rows.where("area_id = {id}") }
   tx.page<SurveyView>(rows, "id", paging.page())
