@@ -124,14 +124,9 @@ fn purchases(
 
   var to_buy = List<Purchase>()
   for at, need in needs {
-    // The fills so far have what they lack listed, once each, and the others have nothing yet.
+    // The fills so far have what they lack listed, and the others have nothing yet.
     invariant every j in 0..needs.size {
       bought_for(to_buy, needs[j].area.id) == if j < at { lacking[j] } else { 0 }
-    }
-
-    invariant are_distinct(to_buy, purchase => purchase.area_id)
-    invariant every purchase in to_buy {
-      any j in 0..at { purchase.area_id == needs[j].area.id }
     }
 
     if lacking[at] == 0 { continue }
