@@ -80,7 +80,7 @@ fn with_all_orders(
 
   claim every id: Int { is_supplier_id(id, market) or sold_by(result, id) == 0 }
   claim every k, supplier in market.suppliers {
-    sold_by(result, supplier.area.id) <= orders.sum(one_fill => hauls.ordered_from(one_fill, k))
+    sold_by(result, supplier.area.id) == orders.sum(one_fill => hauls.ordered_from(one_fill, k))
   }
 
   to_buy = unpriced.map(purchase => {
@@ -90,7 +90,7 @@ fn with_all_orders(
   })
 
   prove every k, supplier in market.suppliers {
-    sold_by(to_buy, supplier.area.id) <= orders.sum(one_fill => hauls.ordered_from(one_fill, k))
+    sold_by(to_buy, supplier.area.id) == orders.sum(one_fill => hauls.ordered_from(one_fill, k))
   } by {
     lists_each_order_once(to_buy, needs, orders, k, supplier.area.id)
   }

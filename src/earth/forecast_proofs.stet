@@ -89,8 +89,7 @@ proof fn keeps_within_stocks(
   }
 }
 
-// Purchases that each list one fill's orders from the `k`th supplier don't list more than there
-// are.
+// Purchases that each list one fill's orders from the `k`th supplier list all of those, once.
 proof fn lists_each_order_once(
   to_buy: [Purchase],
   needs: [Need],
@@ -99,6 +98,7 @@ proof fn lists_each_order_once(
   supplier_id: Int,
 ) {
   require orders.size == needs.size and are_distinct(to_buy, purchase => purchase.area_id)
+  require are_distinct(needs, need => need.area.id) and misses_no_order(to_buy, needs, orders)
   require every purchase in to_buy {
     any j in 0..needs.size {
       needs[j].area.id == purchase.area_id
@@ -106,7 +106,7 @@ proof fn lists_each_order_once(
     }
   }
 
-  claim sold_by(to_buy, supplier_id) <= orders.sum(one_fill => hauls.ordered_from(one_fill, k))
+  claim sold_by(to_buy, supplier_id) == orders.sum(one_fill => hauls.ordered_from(one_fill, k))
 
   last = to_buy.last() else return
   at = range_list(0, needs.size).first_where(
@@ -157,7 +157,7 @@ spec fn is_supplier_id(id: Int, market: Market) -> Bool {
   any supplier in market.suppliers { supplier.area.id == id }
 }
 
-// Each purchase is for a different fill, whose orders suit it.
+// Each purchase is for a different fill, whose orders suit it, and no other fill has any.
 spec fn can_order(
   to_buy: [Purchase],
   needs: [Need],
@@ -167,12 +167,20 @@ spec fn can_order(
   orders.size == needs.size
     and are_distinct(market.suppliers, supplier => supplier.area.id)
     and are_distinct(to_buy, purchase => purchase.area_id)
+    and are_distinct(needs, need => need.area.id)
+    and misses_no_order(to_buy, needs, orders)
     and every purchase in to_buy {
       every j, need in needs {
         need.area.id != purchase.area_id
           or hauls.suits(orders[j], market.suppliers, need, purchase.compacted_m3)
       }
     }
+}
+
+spec fn misses_no_order(to_buy: [Purchase], needs: [Need], orders: [List<Order>]) -> Bool {
+  orders.size == needs.size and every j, need in needs {
+    orders[j].size == 0 or any purchase in to_buy { purchase.area_id == need.area.id }
+  }
 }
 
 // Pricing changes none of these.
@@ -284,7 +292,7 @@ spec fn is_priced_in(
     and (every id: Int { is_supplier_id(id, market) or sold_by(found.to_buy, id) == 0 })
     and (every k, supplier in market.suppliers {
       sold_by(found.to_buy, supplier.area.id)
-        <= orders.sum(one_fill => hauls.ordered_from(one_fill, k))
+        == orders.sum(one_fill => hauls.ordered_from(one_fill, k))
     })
     and found.cost == sum_of_lines(found.hauls, found.to_dispose, found.to_buy)
     and found.complete == not has_stranded_soil(found.to_dispose, found.to_buy)
